@@ -23,7 +23,21 @@ pub fn direction(elevation: F64, bearing: F64) -> Direction {
   vec3(up.cos() * around.sin(), up.cos() * around.cos(), up.sin())
 }
 
-pub fn height_of(point: Point) -> F64 { point.dot(point).sqrt() - radius }
+// The direction straight ahead whose elevation has this sine.
+pub fn rising_by(sine: F64) -> Direction { vec3(0.0, max(1.0 - sine * sine, 0.0).sqrt(), sine) }
+
+// A point that rounding has put just under the ground counts as on it.
+pub fn height_of(point: Point) -> F64 { max(point.dot(point).sqrt() - radius, 0.0) }
+
+// Measures from the point's own horizontal, which tilts away from the painter's with distance.
+pub fn sine_of_elevation(point: Point, toward: Direction) -> F64 {
+  point.dot(toward) / point.dot(point).sqrt()
+}
+
+// The sine of the horizon's elevation, which is below 0 from anywhere above the ground.
+pub fn horizon_sine(height: F64) -> F64 {
+  -(height * (2.0 * radius + height)).sqrt() / (radius + height)
+}
 
 pub fn Ray.at(self, distance: F64) -> Point { @origin + @direction * distance }
 

@@ -4,6 +4,7 @@ type LowSun = Int where -15 <= it <= 5
 type Bearing = Int where -180 <= it <= 180
 
 test "from 1,000 m up, the horizon is 1.016 degrees below level" {
+  expect horizon_sine(1000.0).asin().to_degrees().is_near(-1.016, 1e-3)
   expect not shades(overhead(1000.0), direction(-1.01, 0.0))
   expect shades(overhead(1000.0), direction(-1.02, 0.0))
 }
@@ -25,7 +26,7 @@ test "a point is in shadow when a walk toward the sun goes underground" (
   ray = Ray { origin: overhead(F64(height)), direction: direction(F64(elevation), F64(bearing)) }
   var goes_underground = false
   for step in 0..12_000 {
-    if height_of(ray.at(F64(step) * 100.0)) < 0.0 { goes_underground = true }
+    if ray.at(F64(step) * 100.0).length() < radius { goes_underground = true }
   }
 
   expect shades(ray.origin, ray.direction) == goes_underground
