@@ -1,9 +1,13 @@
 // The round planet, and rays around it. Lengths are in meters, from the planet's center. Where the
 // painter stands, x is to her right, y is straight ahead and z is up.
 import vectors { Vec3, vec3 }
+import ./spectrum { Spectrum }
 
 pub const radius = 6_360_000.0
 pub const air_height = 100_000.0
+
+// The share of light that the land reflects, which is that of dry grass, woods and rock.
+pub const land_albedo = Spectrum { bands: [0.05, 0.06, 0.07, 0.10, 0.12, 0.12, 0.11, 0.11] }
 
 pub type Point = Vec3<F64>
 pub type Direction = Vec3<F64>  // Its length is 1.

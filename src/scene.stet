@@ -1,0 +1,85 @@
+// The valley and its air, and the light that the painter sees in each direction.
+import math { pi }
+import ./absorption { Absorption }
+import ./air { Air, Haze, Phases }
+import ./gathering { Gathering }
+import ./planet { Direction, Point, Ray, Span }
+import ./spectrum { Spectrum }
+
+const air_steps = 48
+
+const sun_radius = F64(0.267).to_radians()
+const sun_edge_cosine = sun_radius.cos()
+const sun_disc_light = Spectrum.flat(1.0 / (pi * sun_radius * sun_radius))
+
+// Meters above the valley floor.
+pub type EyeHeight = F64 where 1.0 <= it <= 20_000.0, "has to be from 1 to 20000 meters"
+
+// All that stays the same while the sun moves.
+pub type Scene { eye: Point, haze: Haze, absorption: Absorption }
+
+pub fn Scene.new(eye_height: EyeHeight, haze: Haze) -> Scene {
+  Scene { eye: planet.overhead(eye_height), haze, absorption: Absorption.new(haze) }
+}
+
+// What a line of sight ends on.
+pub type Surface = sky | sun | ground
+
+pub fn Scene.surface_toward(self, look: Direction, sun: Direction) -> Surface {
+  @follow(Ray { origin: @eye, direction: look }, sun).0
+}
+
+// The light that reaches the eye from this direction, where sunlight in space brings 1 to a surface
+// that faces it.
+pub fn Scene.light_from(self, look: Direction, sun: Direction) -> Spectrum {
+  ray = Ray { origin: @eye, direction: look }
+  (surface, distance) = @follow(ray, sun)
+  phases = Phases.at(look.dot(sun))
+
+  var gathering = Gathering.new(), near = 0.0
+  for far in @step_ends(ray, distance, sun) {
+    point = ray.at((near + far) / 2.0)
+    air = Air.at(planet.height_of(point), @haze)
+    glow = air.scattering(phases) * @direct_sunlight(point, sun)
+    gathering.add_air(glow, air.extinction, far - near)
+    near = far
+  }
+
+  gathering.add_surface(@light_leaving(surface, ray.at(distance), sun))
+  gathering.light
+}
+
+// Returns what the ray ends on, and how far it goes through the air.
+fn Scene.follow(self, ray: Ray, sun: Direction) -> (Surface, F64) {
+  if ray.distance_to_ground() is some(distance) { return (:ground, distance) }
+  (if ray.direction.dot(sun) >= sun_edge_cosine { :sun } else { :sky }, ray.distance_to_space())
+}
+
+// A step also ends at each edge of a shadow, so that every step is wholly lit or wholly shaded.
+// That gives a shadow its true shape, with no bands or grain, however long the steps are.
+fn Scene.step_ends(self, ray: Ray, distance: F64, sun: Direction) -> List<F64> {
+  var ends = Span { near: 0.0, far: distance }.step_ends(air_steps)
+  for edge in planet.shadow_edges(ray, sun) {
+    if 0.0 < edge < distance { ends.push(edge) }
+  }
+
+  ends.sort_by(end => end)
+  ends
+}
+
+fn Scene.direct_sunlight(self, point: Point, sun: Direction) -> Spectrum {
+  claim if planet.shades(point, sun) { identical(result, Spectrum.flat(0.0)) }
+
+  @absorption.sunlight_at(point, sun) else Spectrum.flat(0.0)
+}
+
+fn Scene.light_leaving(self, surface: Surface, point: Point, sun: Direction) -> Spectrum {
+  match surface {
+    :sky => Spectrum.flat(0.0)
+    :sun => sun_disc_light
+    :ground => {
+      facing = max(planet.sine_of_elevation(point, sun), 0.0)
+      @direct_sunlight(point, sun) * planet.land_albedo * (facing / pi)
+    }
+  }
+}
