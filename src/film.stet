@@ -1,0 +1,32 @@
+// Turns light into the colors of a picture.
+import colors { Color }
+import ./spectrum { Rgb }
+
+// In tenths of a stop. Each stop more doubles the light.
+pub data Exposure { tenths: Int }
+
+// A sky has far more contrast than paint can show. Raising its brightness to this power brings the
+// glow and the dusk closer together, and leaves their hues alone.
+const contrast = 0.75
+
+// Returns sRGB channels from 0 to 1. Each one levels off by itself, so that a very bright red goes
+// through orange and yellow to white, as it does to the eye.
+pub fn Exposure.develop(self, light: Rgb) -> Rgb {
+  exposed = light.max(Rgb.zero()) * (F64(@tenths) / 10.0).exp2()
+  brightness = spectrum.luminance(exposed)
+  if brightness == 0.0 { return Rgb.zero() }
+
+  softened = exposed * brightness.pow(contrast - 1.0)
+  softened.map(channel => colors.linear_to_srgb(-(-channel).expm1()))
+}
+
+// Rounds up or down by a fine pattern that depends on the pixel, since plain rounding would draw
+// bands across a smooth sky. The pattern is Jimenez's interleaved gradient noise.
+pub fn quantize(channels: Rgb, column: Int, row: Int) -> Color {
+  ramp = (0.06711056 * F64(column) + 0.00583715 * F64(row)).floor_mod(1.0)
+  levels = channels * 255.0
+  nudge = (52.9829189 * ramp).floor_mod(1.0)
+  colors.rgb(byte(levels.x + nudge), byte(levels.y + nudge), byte(levels.z + nudge))
+}
+
+fn byte(level: F64) -> u8 { u8(level.to_int_clamped(0, 255)) }

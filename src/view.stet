@@ -1,0 +1,35 @@
+// The part of the world that a panorama shows. Each pixel covers the same angle, across and up.
+import ./planet { Direction }
+
+pub const max_side = 20_000
+
+pub type Side = Int where 1 <= it <= max_side, "has to be from 1 to 20000 pixels"
+pub type Elevation = F64 where -90.0 <= it <= 90.0, "has to be from -90 to 90 degrees"
+pub type Sweep = F64 where 1.0 <= it <= 360.0, "has to be from 1 to 360 degrees"
+
+pub type View { pub readonly width: Side, pub readonly height: Side, top: F64, pixel_angle: F64 }
+
+// Returns none if the picture would have no rows, or too many.
+pub fn View.of(width: Side, sweep: Sweep, bottom: Elevation, top: Elevation) -> View? {
+  pixel_angle = sweep / F64(width)
+  height = try ((top - bottom) / pixel_angle).round().to_int(1, max_side)
+  View { width, height, top, pixel_angle }
+}
+
+// `x` and `y` are in pixels, from the picture's top left corner.
+pub fn View.direction(self, x: F64, y: F64) -> Direction {
+  planet.direction(@elevation(y), (x - F64(@width) / 2.0) * @pixel_angle)
+}
+
+pub fn View.elevation(self, y: F64) -> F64 { @top - y * @pixel_angle }
+
+test "a view is centered straight ahead, and its height follows from its angles" {
+  view = View.of(200, 100.0, -5.0, 30.0) else panic("it has 70 rows")
+  expect view.height == 70
+  expect view.direction(0.0, 0.0) == planet.direction(30.0, -50.0)
+  expect view.direction(200.0, 70.0) == planet.direction(-5.0, 50.0)
+}
+
+expect View.of(200, 100.0, 30.0, -5.0) is none
+expect View.of(1, 100.0, -5.0, 30.0) is none
+expect View.of(20_000, 1.0, -5.0, 30.0) is none
