@@ -48,3 +48,6 @@ pub fn droplet_phase(cosine: F64, asymmetry: F64) -> F64 {
 
 // The share of a beam that's scattered toward the eye.
 pub fn Air.scattering(self, phases: Phases) -> Spectrum { @gas * phases.gas + @haze * phases.haze }
+
+// The same, for light that comes evenly from all around.
+pub fn Air.even_scattering(self) -> Spectrum { @gas + @haze }

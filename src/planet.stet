@@ -1,5 +1,6 @@
 // The round planet, and rays around it. Lengths are in meters, from the planet's center. Where the
 // painter stands, x is to her right, y is straight ahead and z is up.
+import math { pi }
 import vectors { Vec3, vec3 }
 import ./spectrum { Spectrum }
 
@@ -64,6 +65,12 @@ pub fn Ray.distance_to_ground(self) -> F64? {
 }
 
 pub fn Ray.distance_to_space(self) -> F64 { @span_below(air_height)?.far else 0.0 }
+
+// The light that land sends back from a beam. `facing` is the cosine of the angle between the beam
+// and the way that the land faces.
+pub fn land_light(beam: Spectrum, facing: F64) -> Spectrum {
+  beam * land_albedo * (max(facing, 0.0) / pi)
+}
 
 pub fn shades(point: Point, sun: Direction) -> Bool {
   Ray { origin: point, direction: sun }.distance_to_ground() is not none

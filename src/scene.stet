@@ -4,6 +4,7 @@ import ./absorption { Absorption }
 import ./air { Air, Haze, Phases }
 import ./gathering { Gathering }
 import ./planet { Direction, Point, Ray, Span }
+import ./skylight { Skylight }
 import ./spectrum { Spectrum }
 
 const air_steps = 48
@@ -16,10 +17,12 @@ const sun_disc_light = Spectrum.flat(1.0 / (pi * sun_radius * sun_radius))
 pub type EyeHeight = F64 where 1.0 <= it <= 20_000.0, "has to be from 1 to 20000 meters"
 
 // All that stays the same while the sun moves.
-pub type Scene { eye: Point, haze: Haze, absorption: Absorption }
+pub type Scene { eye: Point, haze: Haze, absorption: Absorption, skylight: Skylight }
 
 pub fn Scene.new(eye_height: EyeHeight, haze: Haze) -> Scene {
-  Scene { eye: planet.overhead(eye_height), haze, absorption: Absorption.new(haze) }
+  absorption = Absorption.new(haze)
+  skylight = Skylight.new(haze, absorption)
+  Scene { eye: planet.overhead(eye_height), haze, absorption, skylight }
 }
 
 // What a line of sight ends on.
@@ -41,6 +44,7 @@ pub fn Scene.light_from(self, look: Direction, sun: Direction) -> Spectrum {
     point = ray.at((near + far) / 2.0)
     air = Air.at(planet.height_of(point), @haze)
     glow = air.scattering(phases) * @direct_sunlight(point, sun)
+      + air.even_scattering() * @skylight.at(point, sun)
     gathering.add_air(glow, air.extinction, far - near)
     near = far
   }
@@ -78,8 +82,8 @@ fn Scene.light_leaving(self, surface: Surface, point: Point, sun: Direction) -> 
     :sky => Spectrum.flat(0.0)
     :sun => sun_disc_light
     :ground => {
-      facing = max(planet.sine_of_elevation(point, sun), 0.0)
-      @direct_sunlight(point, sun) * planet.land_albedo * (facing / pi)
+      planet.land_light(@direct_sunlight(point, sun), planet.sine_of_elevation(point, sun))
+        + planet.land_albedo * @skylight.at(point, sun)
     }
   }
 }

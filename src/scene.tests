@@ -5,7 +5,8 @@ fn Scene.color(self, elevation: F64, bearing: F64, sun_angle: F64) -> Rgb {
 }
 
 // The slow model. It uses no table of absorption and none of the scene's geometry. It walks along
-// the line of sight in short steps, and from each one it walks to the sun.
+// the line of sight in short steps, and from each one it walks to the sun. It
+// does share the table of skylight, which has tests of its own.
 
 fn altitude(point: Point) -> F64 { point.length() - planet.radius }
 
@@ -33,6 +34,7 @@ fn Scene.walked_sky(self, look: Direction, sun: Direction) -> Spectrum {
     point = @eye + look * (walked + step / 2.0)
     air = Air.at(altitude(point), @haze)
     glow = air.scattering(phases) * @walked_sunlight(point, sun)
+      + (air.gas + air.haze) * @skylight.at(point, sun)
     thickness = @walked_extinction(point) * step
     light += glow * (depth + thickness / 2.0).map(amount => (-amount).exp()) * step
     depth += thickness
@@ -50,9 +52,11 @@ fn Scene.matches_the_model(self, look: Direction, sun: Direction) -> Bool {
 
 test "an open sky is within 2% of the slow model" {
   scene = Scene.new(300.0, each(0.0, 2.0, 10.0))
-  sun = planet.direction(each(50.0, 3.0, -4.0), 0.0)
-  for (elevation, bearing) in [(1.0, 5.0), (8.0, -20.0), (35.0, 90.0), (12.0, 180.0)] {
-    expect scene.matches_the_model(planet.direction(elevation, bearing), sun)
+  for sun_angle in [50.0, 3.0, -4.0] {
+    sun = planet.direction(sun_angle, 0.0)
+    for (elevation, bearing) in [(1.0, 5.0), (8.0, -20.0), (35.0, 90.0), (12.0, 180.0)] {
+      expect scene.matches_the_model(planet.direction(elevation, bearing), sun)
+    }
   }
 }
 

@@ -1,0 +1,94 @@
+// The table of how brightly the rest of the sky lights a point in the air. This is all the light
+// that air in shadow gets. It follows Hillaire (2020): light that has already been scattered is
+// taken to come evenly from all around, so that every further bounce is the same share of the last.
+import math { pi }
+import ./absorption { Absorption }
+import ./air { Air, Haze, Phases }
+import ./gathering { Gathering }
+import ./grid { Grid }
+import ./planet { Direction, Point, Ray, Span }
+import ./spectrum { Spectrum }
+
+const sun_angles = 96
+const heights = 16
+const rings_per_side = 6  // Rays go out in this many rings above the horizon, and as many below.
+const rays_per_half_ring = 6
+const steps_per_ray = 24
+
+const even_phases = Phases { gas: 1.0 / (4.0 * pi), haze: 1.0 / (4.0 * pi) }
+
+// Across the grid, the sun climbs from underfoot to overhead, with the entries crowded around
+// sunset. Dusk can halve from one entry to the next, so they hold fourth roots, which blend without
+// creases.
+pub type Skylight { roots: Grid }
+
+pub fn Skylight.new(haze: Haze, absorption: Absorption) -> Skylight {
+  roots = Grid.of(sun_angles, heights, (across, up) => {
+    signed = 2.0 * across - 1.0
+    sun = planet.rising_by(signed * signed.abs())
+
+    // The lowest row is a meter up, so that its rays have somewhere to go.
+    height = max(up * up * planet.air_height, 1.0)
+    light_around(height, sun, haze, absorption).map(light => light.sqrt().sqrt())
+  })
+
+  Skylight { roots }
+}
+
+// The light that arrives at the point, averaged over all directions, apart from the sun's own beam.
+pub fn Skylight.at(self, point: Point, sun: Direction) -> Spectrum {
+  sine = planet.sine_of_elevation(point, sun)
+  across = (sine.abs().sqrt().copysign(sine) + 1.0) / 2.0
+  root = @roots.at(across, (planet.height_of(point) / planet.air_height).sqrt())
+  square = root * root
+  square * square
+}
+
+fn light_around(height: F64, sun: Direction, haze: Haze, absorption: Absorption) -> Spectrum {
+  horizon = planet.horizon_sine(height)
+  var first_bounce = Spectrum.flat(0.0), returned = Spectrum.flat(0.0)
+  for pole in [1.0, -1.0] {
+    for ring in 0..rings_per_side {
+      // The rings crowd around the horizon, which is where a twilight sky has its light.
+      out = (F64(ring) + 0.5) / F64(rings_per_side)
+      elevation = (horizon + (pole - horizon) * out * out).asin().to_degrees()
+      share = (pole - horizon).abs() * out / F64(rings_per_side * rays_per_half_ring)
+
+      // The two halves of a ring mirror each other.
+      for turn in 0..rays_per_half_ring {
+        look = planet.direction(elevation, 180.0 * (F64(turn) + 0.5) / F64(rays_per_half_ring))
+        seen =
+          bounce(Ray { origin: planet.overhead(height), direction: look }, sun, haze, absorption)
+        first_bounce += seen.of_sunlight * share
+        returned += seen.of_even_light * share
+      }
+    }
+  }
+
+  first_bounce / (1.0 - returned)
+}
+
+// What one bounce sends back along a ray, from the sun, and from a light of 1 on all sides.
+type Bounce { of_sunlight: Spectrum, of_even_light: Spectrum }
+
+fn bounce(ray: Ray, sun: Direction, haze: Haze, absorption: Absorption) -> Bounce {
+  ground = ray.distance_to_ground()
+  var sunlit = Gathering.new(), evenly_lit = Gathering.new(), near = 0.0
+  for far in Span { near, far: ground else ray.distance_to_space() }.step_ends(steps_per_ray) {
+    point = ray.at((near + far) / 2.0)
+    air = Air.at(planet.height_of(point), haze)
+    sunlight = absorption.sunlight_at(point, sun) else Spectrum.flat(0.0)
+    sunlit.add_air(air.scattering(even_phases) * sunlight, air.extinction, far - near)
+    evenly_lit.add_air(air.even_scattering(), air.extinction, far - near)
+    near = far
+  }
+
+  if ground is some(distance) {
+    point = ray.at(distance)
+    sunlight = absorption.sunlight_at(point, sun) else Spectrum.flat(0.0)
+    sunlit.add_surface(planet.land_light(sunlight, planet.sine_of_elevation(point, sun)))
+    evenly_lit.add_surface(planet.land_albedo)
+  }
+
+  Bounce { of_sunlight: sunlit.light, of_even_light: evenly_lit.light }
+}

@@ -1,0 +1,40 @@
+import ./spectrum { Rgb, luminance }
+
+fn Skylight.on_ground(self, sun_angle: F64) -> Rgb {
+  @at(planet.overhead(2.0), planet.direction(sun_angle, 0.0)).to_rgb()
+}
+
+test "the table is within 15% of working each point out by itself" {
+  absorption = Absorption.new(2.0)
+  skylight = Skylight.new(2.0, absorption)
+  for height in [2.0, 900.0, 7_000.0, 30_000.0] {
+    for sun_angle in [90.0, 33.0, 4.0, 0.0, -2.5, -6.0] {
+      sun = planet.direction(sun_angle, 0.0)
+      expected = luminance(light_around(height, sun, 2.0, absorption).to_rgb())
+      found = luminance(skylight.at(planet.overhead(height), sun).to_rgb())
+      expect found.is_near(expected, 0.15 * expected)
+    }
+  }
+}
+
+test "skylight fades as the sun sinks, is blue at dusk, and is gone at midnight" {
+  haze = each(0.0, 2.0, 100.0)
+  skylight = Skylight.new(haze, Absorption.new(haze))
+  for sun_angle in -14..20 {
+    dimmer = luminance(skylight.on_ground(F64(sun_angle)))
+    expect 0.0 < dimmer < luminance(skylight.on_ground(F64(sun_angle + 1)))
+  }
+
+  if haze < 100.0 { expect skylight.on_ground(-4.0).dominant_axis() == 2 }
+  expect skylight.on_ground(-90.0) == Rgb.zero()
+}
+
+// Tables of daylight give about 400 to 800 lux at sunset and 3 lux when the sun is 6 degrees down.
+test "dusk is about as bright as it's measured to be" {
+  skylight = Skylight.new(2.0, Absorption.new(2.0))
+
+  // The light is an average with the dark ground, so the sky's half has about twice as much.
+  lux = 2.0 * pi * 128_000.0
+  expect 400.0 < luminance(skylight.on_ground(0.0)) * lux < 1_600.0
+  expect 1.5 < luminance(skylight.on_ground(-6.0)) * lux < 10.0
+}
