@@ -6,18 +6,26 @@ import ./film { Exposure }
 import ./options { Options }
 import ./panorama
 import ./planet
+import ./profile { Profile }
+import ./ridge { Ridge }
 import ./scene { Scene }
 import ./view { View }
 
 // Something that the painter has to change. These are all found before anything is written.
 type Mistake { message: Text }
 
+fn read_profile(path: Path) -> Profile {
+  text = io.read_text(path) catch e { fail Mistake { message: e.unquoted() } }
+  profile.parse(text) catch e { fail Mistake { message: "{path}: {e}" } }
+}
+
 fn run(options: Options) {
   view = View.of(options.width, options.span, options.bottom, options.top) else fail Mistake {
     message: "--width, --span, --top and --bottom have to give a picture of 1 to 20000 rows",
   }
 
-  scene = Scene.new(options.eye, options.haze)
+  ridge = Ridge.new(read_profile(options.profile.path()), options.distance)
+  scene = Scene.new(options.eye, ridge, options.haze)
   folder = options.out.path()
   io.make_folders(folder)
   for index, sun_angle in options.sun.angles {

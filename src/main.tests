@@ -1,12 +1,13 @@
 // These tests run the real main on a simulated machine.
-import server/scenarios { CommandResult, read_file_bytes, run_command }
+import server/scenarios { CommandResult, read_file_bytes, run_command, write_file }
 
 fn with_tool(scene: fn()) {
-  scenarios.run(main, autostart: false, files: [("in", "")], scene)
+  ridge = "-9000 0\n-1500 1800\n0 1100\n1600 1600\n9000 0\n"
+  scenarios.run(main, autostart: false, files: [("ridge", ridge)], scene)
 }
 
 // Renders pictures of 40 by 18 pixels into out/.
-fn skies(arguments: Str) -> CommandResult { run_command("-o out --width 40 {arguments}") }
+fn skies(arguments: Str) -> CommandResult { run_command("ridge -o out --width 40 {arguments}") }
 
 // Returns the red, green and blue of each pixel.
 fn pixels_of(name: Str) -> List<u8> {
@@ -45,10 +46,19 @@ test "a wrong option is named, and nothing is written" with scenarios {
   })
 }
 
+test "a wrong or missing profile is named, and nothing is written" with scenarios {
+  with_tool(() => {
+    write_file("ridge", "0 0\n500 900\n400 0\n")
+    expect_refusal("--sun 5", "skies: ridge: line 3: each position has to be to the right")
+    expect run_command("nowhere -o out --sun 5")
+      == CommandResult { exit_code: 2, stderr: "skies: nowhere: no such file or folder\n" }
+  })
+}
+
 test "a folder that can't be written is reported" with scenarios {
   with_tool(() => {
-    outcome = run_command("-o in --sun 5 --width 40")
-    expect outcome.exit_code == 1 and outcome.stderr.starts_with("skies: \"in\"")
+    outcome = run_command("ridge -o ridge --sun 5 --width 40")
+    expect outcome.exit_code == 1 and outcome.stderr.starts_with("skies: \"ridge\"")
   })
 }
 

@@ -4,6 +4,7 @@ import ./absorption { Absorption }
 import ./air { Air, Haze, Phases }
 import ./gathering { Gathering }
 import ./planet { Direction, Point, Ray, Span }
+import ./ridge { Ridge }
 import ./skylight { Skylight }
 import ./spectrum { Spectrum }
 
@@ -17,16 +18,16 @@ const sun_disc_light = Spectrum.flat(1.0 / (pi * sun_radius * sun_radius))
 pub type EyeHeight = F64 where 1.0 <= it <= 20_000.0, "has to be from 1 to 20000 meters"
 
 // All that stays the same while the sun moves.
-pub type Scene { eye: Point, haze: Haze, absorption: Absorption, skylight: Skylight }
+pub type Scene { eye: Point, ridge: Ridge, haze: Haze, absorption: Absorption, skylight: Skylight }
 
-pub fn Scene.new(eye_height: EyeHeight, haze: Haze) -> Scene {
+pub fn Scene.new(eye_height: EyeHeight, take ridge: Ridge, haze: Haze) -> Scene {
   absorption = Absorption.new(haze)
   skylight = Skylight.new(haze, absorption)
-  Scene { eye: planet.overhead(eye_height), haze, absorption, skylight }
+  Scene { eye: planet.overhead(eye_height), ridge, haze, absorption, skylight }
 }
 
 // What a line of sight ends on.
-pub type Surface = sky | sun | ground
+pub type Surface = sky | sun | ridge | ground
 
 pub fn Scene.surface_toward(self, look: Direction, sun: Direction) -> Surface {
   @follow(Ray { origin: @eye, direction: look }, sun).0
@@ -55,7 +56,12 @@ pub fn Scene.light_from(self, look: Direction, sun: Direction) -> Spectrum {
 
 // Returns what the ray ends on, and how far it goes through the air.
 fn Scene.follow(self, ray: Ray, sun: Direction) -> (Surface, F64) {
-  if ray.distance_to_ground() is some(distance) { return (:ground, distance) }
+  to_ground = ray.distance_to_ground()
+  if @ridge.distance_along(ray) is some(distance) and distance < (to_ground else F64.infinity()) {
+    return (:ridge, distance)
+  }
+
+  if to_ground is some(distance) { return (:ground, distance) }
   (if ray.direction.dot(sun) >= sun_edge_cosine { :sun } else { :sky }, ray.distance_to_space())
 }
 
@@ -63,7 +69,7 @@ fn Scene.follow(self, ray: Ray, sun: Direction) -> (Surface, F64) {
 // That gives a shadow its true shape, with no bands or grain, however long the steps are.
 fn Scene.step_ends(self, ray: Ray, distance: F64, sun: Direction) -> List<F64> {
   var ends = Span { near: 0.0, far: distance }.step_ends(air_steps)
-  for edge in planet.shadow_edges(ray, sun) {
+  for edge in planet.shadow_edges(ray, sun) + @ridge.shadow_edges(ray, sun) {
     if 0.0 < edge < distance { ends.push(edge) }
   }
 
@@ -72,8 +78,15 @@ fn Scene.step_ends(self, ray: Ray, distance: F64, sun: Direction) -> List<F64> {
 }
 
 fn Scene.direct_sunlight(self, point: Point, sun: Direction) -> Spectrum {
-  claim if planet.shades(point, sun) { identical(result, Spectrum.flat(0.0)) }
+  // Air in the shadow of the ridge or the planet gets none, and all other air gets what's left of
+  // it.
+  claim if @ridge.shades(point, sun) or planet.shades(point, sun) {
+    identical(result, Spectrum.flat(0.0))
+  } else {
+    @absorption.sunlight_at(point, sun) is some(light) and identical(result, light)
+  }
 
+  if @ridge.shades(point, sun) { return Spectrum.flat(0.0) }
   @absorption.sunlight_at(point, sun) else Spectrum.flat(0.0)
 }
 
@@ -81,9 +94,13 @@ fn Scene.light_leaving(self, surface: Surface, point: Point, sun: Direction) -> 
   match surface {
     :sky => Spectrum.flat(0.0)
     :sun => sun_disc_light
-    :ground => {
-      planet.land_light(@direct_sunlight(point, sun), planet.sine_of_elevation(point, sun))
-        + planet.land_albedo * @skylight.at(point, sun)
-    }
+    // The point is moved a centimeter out, or rounding could put it in the ridge's own shadow.
+    :ridge => @land_light(point + ridge.facing * 0.01, ridge.facing.dot(sun), sun)
+    :ground => @land_light(point, planet.sine_of_elevation(point, sun), sun)
   }
+}
+
+fn Scene.land_light(self, point: Point, facing: F64, sun: Direction) -> Spectrum {
+  planet.land_light(@direct_sunlight(point, sun), facing)
+    + planet.land_albedo * @skylight.at(point, sun)
 }

@@ -1,10 +1,22 @@
+import ./profile
 import ./spectrum { Rgb, luminance }
+
+// Every ridge in these tests is 5 km ahead.
+fn ridge_of(text: Str) -> Ridge {
+  Ridge.new(profile.parse(text) catch _ { panic("the profile is valid") }, 5_000.0)
+}
+
+fn open_scene(eye_height: EyeHeight, haze: Haze) -> Scene {
+  Scene.new(eye_height, ridge_of("0 0\n1 0"), haze)
+}
+
+const two_peaks = "-6000 0\n-1000 1500\n0 800\n800 1300\n6000 0"
 
 fn Scene.color(self, elevation: F64, bearing: F64, sun_angle: F64) -> Rgb {
   @light_from(planet.direction(elevation, bearing), planet.direction(sun_angle, 0.0)).to_rgb()
 }
 
-// The slow model. It uses no table of absorption and none of the scene's geometry. It walks along
+// The slow model. It uses no table of absorption and no shadow's edges. It walks along
 // the line of sight in short steps, and from each one it walks to the sun. It
 // does share the table of skylight, which has tests of its own.
 
@@ -15,6 +27,7 @@ fn Scene.walked_extinction(self, point: Point) -> Spectrum {
 }
 
 fn Scene.walked_sunlight(self, start: Point, sun: Direction) -> Spectrum {
+  if @ridge.shades(start, sun) { return Spectrum.flat(0.0) }
   var depth = Spectrum.flat(0.0), point = start, step = 20.0
   while altitude(point) < planet.air_height {
     if altitude(point) < 0.0 { return Spectrum.flat(0.0) }
@@ -51,7 +64,7 @@ fn Scene.matches_the_model(self, look: Direction, sun: Direction) -> Bool {
 }
 
 test "an open sky is within 2% of the slow model" {
-  scene = Scene.new(300.0, each(0.0, 2.0, 10.0))
+  scene = open_scene(300.0, each(0.0, 2.0, 10.0))
   for sun_angle in [50.0, 3.0, -4.0] {
     sun = planet.direction(sun_angle, 0.0)
     for (elevation, bearing) in [(1.0, 5.0), (8.0, -20.0), (35.0, 90.0), (12.0, 180.0)] {
@@ -61,7 +74,7 @@ test "an open sky is within 2% of the slow model" {
 }
 
 test "a clear day is blue, and pales toward the horizon" {
-  scene = Scene.new(2.0, 1.0)
+  scene = open_scene(2.0, 1.0)
   high = scene.color(60.0, 120.0, 40.0)
   low = scene.color(3.0, 120.0, 40.0)
   expect high.z > 1.5 * high.y and high.y > 1.5 * high.x
@@ -69,27 +82,54 @@ test "a clear day is blue, and pales toward the horizon" {
 }
 
 test "haze whitens the sky, and brightens it around the sun" {
-  clear = Scene.new(2.0, 0.0).color(40.0, 15.0, 40.0)
-  hazy = Scene.new(2.0, 8.0).color(40.0, 15.0, 40.0)
+  clear = open_scene(2.0, 0.0).color(40.0, 15.0, 40.0)
+  hazy = open_scene(2.0, 8.0).color(40.0, 15.0, 40.0)
   expect luminance(hazy) > 3.0 * luminance(clear)
   expect hazy.x / hazy.z > 1.5 * clear.x / clear.z
 }
 
 test "after sunset the horizon is red, and ozone keeps the top of the sky blue" {
-  scene = Scene.new(2.0, 1.0)
+  scene = open_scene(2.0, 1.0)
   expect scene.color(1.5, 0.0, -3.0).dominant_axis() == 0
   expect scene.color(80.0, 0.0, -3.0).dominant_axis() == 2
 }
 
 test "the planet's shadow rises opposite the sun" {
-  scene = Scene.new(2.0, 1.0)
+  scene = open_scene(2.0, 1.0)
   expect luminance(scene.color(1.0, 180.0, -2.0)) < luminance(scene.color(12.0, 180.0, -2.0))
 }
 
 test "a line of sight ends on the sun, the sky or the ground" {
-  scene = Scene.new(2.0, 1.0)
+  scene = open_scene(2.0, 1.0)
   sun = planet.direction(5.0, 0.0)
   expect scene.surface_toward(planet.direction(5.2, 0.0), sun) == :sun
   expect scene.surface_toward(planet.direction(5.3, 0.0), sun) == :sky
   expect scene.surface_toward(planet.direction(-1.0, 0.0), sun) == :ground
+}
+
+test "a sky with the ridge's shadow across it is within 2% of the slow model" {
+  scene = Scene.new(300.0, ridge_of(two_peaks), 5.0)
+  for sun_angle in [10.0, 3.0] {
+    sun = planet.direction(sun_angle, -6.0)
+    for (elevation, bearing) in [(14.5, -11.0), (8.0, 0.0), (30.0, 40.0), (2.0, 170.0)] {
+      expect scene.matches_the_model(planet.direction(elevation, bearing), sun)
+    }
+  }
+}
+
+test "the ridge hides the sun and the sky, but not the ground in front of it" {
+  scene = Scene.new(300.0, ridge_of(two_peaks), 1.0)
+  sun = planet.direction(4.0, 0.0)
+  expect scene.surface_toward(sun, sun) == :ridge
+  expect scene.surface_toward(planet.direction(6.0, 0.0), sun) == :sky
+  expect scene.surface_toward(planet.direction(-3.0, 0.0), sun) == :ridge
+  expect scene.surface_toward(planet.direction(-4.0, 0.0), sun) == :ground
+}
+
+test "the ridge's face glows red when the sun sets behind the painter" {
+  scene = Scene.new(300.0, ridge_of(two_peaks), 1.0)
+  look = planet.direction(11.0, -11.0)
+  lit = scene.light_from(look, planet.direction(1.0, 180.0)).to_rgb()
+  backlit = scene.light_from(look, planet.direction(1.0, 0.0)).to_rgb()
+  expect lit.dominant_axis() == 0 and lit.x > 5.0 * backlit.x
 }

@@ -18,7 +18,8 @@ expect_text() {
   grep -qF -- "$2" "$1" || { echo "expected '$2' in $1, but got: $(cat "$1")"; exit 1; }
 }
 
-expect_exit 0 "$PROGRAM" --sun 4,-2 --width 200 -o series
+printf -- '-9000 0\n0 1500\n9000 0\n' > ridge
+expect_exit 0 "$PROGRAM" ridge --sun 4,-2 --width 200 -o series
 expect_text series/01-sun+4.ppm '200 90'
 expect_text series/02-sun-2.ppm '200 90'
 
