@@ -3,6 +3,7 @@ import cli
 import io
 import system
 import ./film { Exposure }
+import ./fog { Fog }
 import ./options { Options }
 import ./panorama
 import ./planet
@@ -25,7 +26,7 @@ fn run(options: Options) {
   }
 
   ridge = Ridge.new(read_profile(options.profile.path()), options.distance)
-  scene = Scene.new(options.eye, ridge, options.haze)
+  scene = Scene.new(options.eye, ridge, Fog { height: options.fog }, options.haze)
   folder = options.out.path()
   io.make_folders(folder)
   for index, sun_angle in options.sun.angles {

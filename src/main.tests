@@ -26,7 +26,7 @@ fn expect_refusal(arguments: Str, message: Str) {
 
 test "writes a panorama for each angle, with sky above and land below" with scenarios {
   with_tool(() => {
-    expect skies("--sun 50,-1.5").exit_code == 0
+    expect skies("--sun 50,-1.5 --fog 0").exit_code == 0
     day = pixels_of("01-sun+50")
     expect day[2] > day[1] > day[0]
     expect day[day.size - 1] < day[2]

@@ -1,6 +1,7 @@
 // The command line. The comments on `Options` are the text of --help.
 import cli
 import ./air { Haze }
+import ./fog { FogHeight }
 import ./ridge { Distance }
 import ./scene { EyeHeight }
 import ./view { Elevation, Side, Sweep }
@@ -14,6 +15,7 @@ pub data Options {
   sun: SunAngles,             // the sun's degrees above the horizon, such as 8,4,0,-3
   sun_bearing: Bearing = 0,   // the sun's degrees to the right of the picture's middle
   haze: Haze = 2,             // 0 is pure air, 1 is clear and 10 is very hazy
+  fog: FogHeight = 500,       // how high the fog lies in the valley, or 0 for none
   distance: Distance = 8000,  // how far off the ridge is
   eye: EyeHeight = 600,       // your height above the valley floor
   exposure: Int = 50,         // in tenths of a stop
@@ -29,6 +31,7 @@ pub Options is cli.Cli {
   sun as "--sun ANGLES",
   sun_bearing as "--sun-bearing DEGREES",
   haze as "--haze AMOUNT",
+  fog as "--fog METERS",
   distance as "--distance METERS",
   eye as "--eye METERS",
   width as "--width PIXELS",

@@ -2,6 +2,7 @@
 import math { pi }
 import ./absorption { Absorption }
 import ./air { Air, Haze, Phases }
+import ./fog { Fog }
 import ./gathering { Gathering }
 import ./planet { Direction, Point, Ray, Span }
 import ./ridge { Ridge }
@@ -9,6 +10,7 @@ import ./skylight { Skylight }
 import ./spectrum { Spectrum }
 
 const air_steps = 48
+const fog_steps = 32
 
 const sun_radius = F64(0.267).to_radians()
 const sun_edge_cosine = sun_radius.cos()
@@ -18,12 +20,19 @@ const sun_disc_light = Spectrum.flat(1.0 / (pi * sun_radius * sun_radius))
 pub type EyeHeight = F64 where 1.0 <= it <= 20_000.0, "has to be from 1 to 20000 meters"
 
 // All that stays the same while the sun moves.
-pub type Scene { eye: Point, ridge: Ridge, haze: Haze, absorption: Absorption, skylight: Skylight }
+pub type Scene {
+  eye: Point,
+  ridge: Ridge,
+  fog: Fog,
+  haze: Haze,
+  absorption: Absorption,
+  skylight: Skylight,
+}
 
-pub fn Scene.new(eye_height: EyeHeight, take ridge: Ridge, haze: Haze) -> Scene {
+pub fn Scene.new(eye_height: EyeHeight, take ridge: Ridge, fog: Fog, haze: Haze) -> Scene {
   absorption = Absorption.new(haze)
   skylight = Skylight.new(haze, absorption)
-  Scene { eye: planet.overhead(eye_height), ridge, haze, absorption, skylight }
+  Scene { eye: planet.overhead(eye_height), ridge, fog, haze, absorption, skylight }
 }
 
 // What a line of sight ends on.
@@ -39,14 +48,16 @@ pub fn Scene.light_from(self, look: Direction, sun: Direction) -> Spectrum {
   ray = Ray { origin: @eye, direction: look }
   (surface, distance) = @follow(ray, sun)
   phases = Phases.at(look.dot(sun))
+  fog_phase = fog.phase(look.dot(sun))
 
   var gathering = Gathering.new(), near = 0.0
   for far in @step_ends(ray, distance, sun) {
     point = ray.at((near + far) / 2.0)
     air = Air.at(planet.height_of(point), @haze)
-    glow = air.scattering(phases) * @direct_sunlight(point, sun)
-      + air.even_scattering() * @skylight.at(point, sun)
-    gathering.add_air(glow, air.extinction, far - near)
+    drops = Spectrum.flat(@fog.scattering(point))
+    glow = (air.scattering(phases) + drops * fog_phase) * @direct_sunlight(point, sun)
+      + (air.even_scattering() + drops) * @skylight.at(point, sun)
+    gathering.add_air(glow, air.extinction + drops, far - near)
     near = far
   }
 
@@ -69,6 +80,11 @@ fn Scene.follow(self, ray: Ray, sun: Direction) -> (Surface, F64) {
 // That gives a shadow its true shape, with no bands or grain, however long the steps are.
 fn Scene.step_ends(self, ray: Ray, distance: F64, sun: Direction) -> List<F64> {
   var ends = Span { near: 0.0, far: distance }.step_ends(air_steps)
+  if @fog.span(ray) is some(foggy) and foggy.near < distance {
+    if foggy.near > 0.0 { ends.push(foggy.near) }
+    ends.append(Span { near: foggy.near, far: min(foggy.far, distance) }.step_ends(fog_steps))
+  }
+
   for edge in planet.shadow_edges(ray, sun) + @ridge.shadow_edges(ray, sun) {
     if 0.0 < edge < distance { ends.push(edge) }
   }
@@ -83,11 +99,13 @@ fn Scene.direct_sunlight(self, point: Point, sun: Direction) -> Spectrum {
   claim if @ridge.shades(point, sun) or planet.shades(point, sun) {
     identical(result, Spectrum.flat(0.0))
   } else {
-    @absorption.sunlight_at(point, sun) is some(light) and identical(result, light)
+    @absorption.sunlight_at(point, sun) is some(light)
+      and identical(result, light * @fog.clearness_toward(point, sun))
   }
 
   if @ridge.shades(point, sun) { return Spectrum.flat(0.0) }
-  @absorption.sunlight_at(point, sun) else Spectrum.flat(0.0)
+  light = @absorption.sunlight_at(point, sun) else return Spectrum.flat(0.0)
+  light * @fog.clearness_toward(point, sun)
 }
 
 fn Scene.light_leaving(self, surface: Surface, point: Point, sun: Direction) -> Spectrum {

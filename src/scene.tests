@@ -7,9 +7,10 @@ fn ridge_of(text: Str) -> Ridge {
 }
 
 fn open_scene(eye_height: EyeHeight, haze: Haze) -> Scene {
-  Scene.new(eye_height, ridge_of("0 0\n1 0"), haze)
+  Scene.new(eye_height, ridge_of("0 0\n1 0"), no_fog, haze)
 }
 
+const no_fog = Fog { height: 0.0 }
 const two_peaks = "-6000 0\n-1000 1500\n0 800\n800 1300\n6000 0"
 
 fn Scene.color(self, elevation: F64, bearing: F64, sun_angle: F64) -> Rgb {
@@ -23,7 +24,7 @@ fn Scene.color(self, elevation: F64, bearing: F64, sun_angle: F64) -> Rgb {
 fn altitude(point: Point) -> F64 { point.length() - planet.radius }
 
 fn Scene.walked_extinction(self, point: Point) -> Spectrum {
-  Air.at(altitude(point), @haze).extinction
+  Air.at(altitude(point), @haze).extinction + Spectrum.flat(@fog.scattering(point))
 }
 
 fn Scene.walked_sunlight(self, start: Point, sun: Direction) -> Spectrum {
@@ -46,8 +47,10 @@ fn Scene.walked_sky(self, look: Direction, sun: Direction) -> Spectrum {
     step = 10.0 + walked / 200.0
     point = @eye + look * (walked + step / 2.0)
     air = Air.at(altitude(point), @haze)
-    glow = air.scattering(phases) * @walked_sunlight(point, sun)
-      + (air.gas + air.haze) * @skylight.at(point, sun)
+    drops = Spectrum.flat(@fog.scattering(point))
+    glow = (air.scattering(phases) + drops * fog.phase(look.dot(sun))) * @walked_sunlight(
+      point, sun,
+    ) + (air.gas + air.haze + drops) * @skylight.at(point, sun)
     thickness = @walked_extinction(point) * step
     light += glow * (depth + thickness / 2.0).map(amount => (-amount).exp()) * step
     depth += thickness
@@ -108,7 +111,7 @@ test "a line of sight ends on the sun, the sky or the ground" {
 }
 
 test "a sky with the ridge's shadow across it is within 2% of the slow model" {
-  scene = Scene.new(300.0, ridge_of(two_peaks), 5.0)
+  scene = Scene.new(300.0, ridge_of(two_peaks), no_fog, 5.0)
   for sun_angle in [10.0, 3.0] {
     sun = planet.direction(sun_angle, -6.0)
     for (elevation, bearing) in [(14.5, -11.0), (8.0, 0.0), (30.0, 40.0), (2.0, 170.0)] {
@@ -118,7 +121,7 @@ test "a sky with the ridge's shadow across it is within 2% of the slow model" {
 }
 
 test "the ridge hides the sun and the sky, but not the ground in front of it" {
-  scene = Scene.new(300.0, ridge_of(two_peaks), 1.0)
+  scene = Scene.new(300.0, ridge_of(two_peaks), no_fog, 1.0)
   sun = planet.direction(4.0, 0.0)
   expect scene.surface_toward(sun, sun) == :ridge
   expect scene.surface_toward(planet.direction(6.0, 0.0), sun) == :sky
@@ -127,9 +130,41 @@ test "the ridge hides the sun and the sky, but not the ground in front of it" {
 }
 
 test "the ridge's face glows red when the sun sets behind the painter" {
-  scene = Scene.new(300.0, ridge_of(two_peaks), 1.0)
+  scene = Scene.new(300.0, ridge_of(two_peaks), no_fog, 1.0)
   look = planet.direction(11.0, -11.0)
   lit = scene.light_from(look, planet.direction(1.0, 180.0)).to_rgb()
   backlit = scene.light_from(look, planet.direction(1.0, 0.0)).to_rgb()
   expect lit.dominant_axis() == 0 and lit.x > 5.0 * backlit.x
+}
+
+test "a sky seen through fog is within 2% of the slow model" {
+  scene = Scene.new(each(20.0, 500.0), ridge_of(two_peaks), Fog { height: 600.0 }, 1.0)
+  for sun_angle in [40.0, 9.0, -2.0] {
+    sun = planet.direction(sun_angle, -6.0)
+    for (elevation, bearing) in [(17.0, -11.0), (9.5, 0.0), (0.2, 60.0), (2.0, 170.0)] {
+      expect scene.matches_the_model(planet.direction(elevation, bearing), sun)
+    }
+  }
+}
+
+test "fog is bright where the sun comes through a notch, and dim and blue behind a peak" {
+  scene = Scene.new(700.0, ridge_of(two_peaks), Fog { height: 500.0 }, 1.0)
+  sun = planet.direction(9.0, 0.0)
+  shaft = scene.light_from(planet.direction(-7.0, 0.0), sun).to_rgb()
+  shadow = scene.light_from(planet.direction(-3.5, -14.0), sun).to_rgb()
+  expect luminance(shaft) > 3.0 * luminance(shadow)
+  expect shaft.x / shaft.z > 1.3 * shadow.x / shadow.z
+}
+
+test "under a wall that hides the sun, the air has only skylight" {
+  scene = Scene.new(100.0, ridge_of("-90000 9000\n90000 9000"), Fog { height: 500.0 }, 3.0)
+  sun = planet.direction(12.0, 0.0)
+  for y in 0..50 {
+    point = planet.overhead(10.0 * F64(y) + 5.0) + planet.direction(0.0, 0.0) * (99.0 * F64(y))
+    expect scene.direct_sunlight(point, sun) == Spectrum.flat(0.0)
+  }
+
+  // However thick it is, air can't be brighter than the light that falls on it.
+  skylight = luminance(scene.skylight.at(planet.overhead(100.0), sun).to_rgb())
+  expect 0.0 < luminance(scene.color(0.0, 0.0, 12.0)) <= 1.05 * skylight
 }
