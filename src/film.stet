@@ -2,8 +2,17 @@
 import colors { Color }
 import ./spectrum { Rgb }
 
-// In tenths of a stop. Each stop more doubles the light.
-pub data Exposure { tenths: Int }
+pub type Tenths = Int where -1000 <= it <= 1000
+
+// In tenths of a stop, so that it prints exactly. Each stop more doubles the light.
+pub data Exposure { tenths: Tenths }
+
+// Rounds to the nearest tenth.
+pub fn Exposure.of_stops(stops: F64) -> Exposure? {
+  Exposure { tenths: try Tenths.of(try (stops * 10.0).round().to_int()) }
+}
+
+pub fn Exposure.stops(self) -> Text { (F64(@tenths) / 10.0).to_fixed(1) }
 
 // A sky has far more contrast than paint can show. Raising its brightness to this power brings the
 // glow and the dusk closer together, and leaves their hues alone.

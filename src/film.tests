@@ -1,15 +1,15 @@
 import vectors { vec3 }
 
-type Tenths = Int where -100 <= it <= 400
+type Usable = Int where -100 <= it <= 400
 
 fn gray(amount: F64) -> Rgb { vec3(amount, amount, amount) }
 
-test "black stays black at any exposure, and white stays white" (tenths: Tenths, x: u16, y: u16) {
+test "black stays black at any exposure, and white stays white" (tenths: Usable, x: u16, y: u16) {
   expect quantize(Exposure { tenths }.develop(gray(0.0)), x, y) == colors.rgb(0, 0, 0)
   expect quantize(gray(1.0), x, y) == colors.rgb(255, 255, 255)
 }
 
-test "a stop more is the same as twice the light" (tenths: Tenths, r: u8, g: u8, b: u8) {
+test "a stop more is the same as twice the light" (tenths: Usable, r: u8, g: u8, b: u8) {
   light = vec3(F64(r), F64(g), F64(b)) / 4096.0
   longer = Exposure { tenths: tenths + 10 }.develop(light)
   expect (longer - Exposure { tenths }.develop(light * 2.0)).max_abs_component() < 1e-9

@@ -2,14 +2,13 @@
 import cli
 import io
 import system
-import ./film { Exposure }
 import ./fog { Fog }
 import ./options { Options }
 import ./panorama
-import ./planet
 import ./profile { Profile }
 import ./ridge { Ridge }
 import ./scene { Scene }
+import ./series
 import ./view { View }
 
 // Something that the painter has to change. These are all found before anything is written.
@@ -27,13 +26,14 @@ fn run(options: Options) {
 
   ridge = Ridge.new(read_profile(options.profile.path()), options.distance)
   scene = Scene.new(options.eye, ridge, Fog { height: options.fog }, options.haze)
+  shots = series.plan(scene, view, options.sun.angles, options.sun_bearing, options.exposure)
   folder = options.out.path()
   io.make_folders(folder)
-  for index, sun_angle in options.sun.angles {
-    name = file_stem(index + 1, options.sun.angles.size, sun_angle)
-    sun = planet.direction(sun_angle, options.sun_bearing)
-    picture = panorama.render(scene, view, sun, Exposure { tenths: options.exposure })
+  for index, shot in shots {
+    name = file_stem(index + 1, shots.size, shot.sun_angle)
+    picture = panorama.render(scene, view, shot.sun, shot.exposure)
     io.save("{folder}/{name}.ppm", picture.to_ppm())
+    Console.print("{name}: exposure {shot.exposure.stops()}")
   }
 }
 

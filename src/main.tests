@@ -34,6 +34,40 @@ test "writes a panorama for each angle, with sky above and land below" with scen
   })
 }
 
+// Returns the exposure that was printed for each picture.
+fn exposures_of(arguments: Str) -> List<Text> {
+  outcome = skies(arguments)
+  expect outcome.exit_code == 0
+  outcome.stdout.lines().filter_map(line => line.cut_text("exposure ").1.map(stops => "{stops}"))
+}
+
+fn average(pixels: [u8]) -> Int { pixels.sum(level => Int(level)) / pixels.size }
+
+test "a series shares the exposure of its brightest picture, wherever that comes" with scenarios {
+  with_tool(() => {
+    [first, second, third] = exposures_of("--sun -4,12,2") else panic("there are three pictures")
+    expect first == second == third
+    dusk = pixels_of("01-sun-4")
+    day = pixels_of("02-sun+12")
+    expect 3 * average(dusk) < average(day)
+
+    // The pictures were really made with the exposure that was printed.
+    expect exposures_of("--sun -4 --exposure {first}") == [first]
+    expect pixels_of("01-sun-4") == dusk
+    expect exposures_of("--sun 12") == [first]
+    expect pixels_of("01-sun+12") == day
+  })
+}
+
+test "when asked, each picture is exposed by itself, but night stays black" with scenarios {
+  with_tool(() => {
+    expect Set.of(exposures_of("--sun 12,-4,-90 --exposure each")).size == 3
+    expect 130 < average(pixels_of("01-sun+12")) < 190
+    expect 130 < average(pixels_of("02-sun-4")) < 190
+    expect average(pixels_of("03-sun-90")) == 0
+  })
+}
+
 test "a wrong option is named, and nothing is written" with scenarios {
   with_tool(() => {
     expect_refusal("", "--sun is needed")
@@ -41,6 +75,7 @@ test "a wrong option is named, and nothing is written" with scenarios {
     expect_refusal("--sun 5,,3", "--sun has to be angles")
     expect_refusal("--sun 5,nan", "--sun has to be angles")
     expect_refusal("--sun 5 --haze -1", "--haze: has to be from 0 to 100")
+    expect_refusal("--sun 5 --exposure auto", "--exposure has to be shared, each, or a number")
     expect_refusal("--sun 5 --top 3 --bottom 4", "--bottom has to be below --top")
     expect_refusal("--sun 5 --top 0.1 --bottom 0", "a picture of 1 to 20000 rows")
   })

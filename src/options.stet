@@ -4,25 +4,26 @@ import ./air { Haze }
 import ./fog { FogHeight }
 import ./ridge { Distance }
 import ./scene { EyeHeight }
+import ./series { Exposing }
 import ./view { Elevation, Side, Sweep }
 
 pub type Bearing = F64 where -180.0 <= it <= 180.0, "has to be from -180 to 180 degrees"
 
 // Renders the sky over a ridge for each angle of the sun, as a panorama.
 pub data Options {
-  profile: cli.File,          // the ridge, as a position and a height in meters on each line
-  out: cli.File,              // the folder to write to
-  sun: SunAngles,             // the sun's degrees above the horizon, such as 8,4,0,-3
-  sun_bearing: Bearing = 0,   // the sun's degrees to the right of the picture's middle
-  haze: Haze = 2,             // 0 is pure air, 1 is clear and 10 is very hazy
-  fog: FogHeight = 500,       // how high the fog lies in the valley, or 0 for none
-  distance: Distance = 8000,  // how far off the ridge is
-  eye: EyeHeight = 600,       // your height above the valley floor
-  exposure: Int = 50,         // in tenths of a stop
-  width: Side = 1600,         // the picture's width
-  span: Sweep = 80,           // the degrees from its left edge to its right
-  top: Elevation = 30,        // the degrees above the horizon of its top edge
-  bottom: Elevation = -6,     // and of its bottom edge
+  profile: cli.File,             // the ridge, as a position and a height in meters on each line
+  out: cli.File,                 // the folder to write to
+  sun: SunAngles,                // the sun's degrees above the horizon, such as 8,4,0,-3
+  sun_bearing: Bearing = 0,      // the sun's degrees to the right of the picture's middle
+  haze: Haze = 2,                // 0 is pure air, 1 is clear and 10 is very hazy
+  fog: FogHeight = 500,          // how high the fog lies in the valley, or 0 for none
+  distance: Distance = 8000,     // how far off the ridge is
+  eye: EyeHeight = 600,          // your height above the valley floor
+  exposure: Exposing = :as_one,  // shared, each, or a number of stops
+  width: Side = 1600,            // the picture's width
+  span: Sweep = 80,              // the degrees from its left edge to its right
+  top: Elevation = 30,           // the degrees above the horizon of its top edge
+  bottom: Elevation = -6,        // and of its bottom edge
 } where bottom < top, "--bottom has to be below --top"
 
 pub Options is cli.Cli {
@@ -34,6 +35,7 @@ pub Options is cli.Cli {
   fog as "--fog METERS",
   distance as "--distance METERS",
   eye as "--eye METERS",
+  exposure as "--exposure CHOICE",
   width as "--width PIXELS",
   span as "--span DEGREES",
   top as "--top DEGREES",

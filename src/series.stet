@@ -1,0 +1,112 @@
+// Plans a series of pictures: where the sun is in each, and how it's exposed.
+import ./film { Exposure }
+import ./planet { Direction }
+import ./scene { Scene }
+import ./spectrum
+import ./view { Elevation, View }
+
+// The meter reads as many rays at any size of picture, so a sketch is exposed like the real thing.
+const meter_columns = 32
+const meter_rows = 24
+
+const metered_brightness = 0.55  // What the meter's reading is exposed to.
+const night_brightness = 1e-8    // A moonless sky. Nothing darker is exposed for any longer.
+
+pub type Exposing = as_one | one_by_one | fixed(Exposure)
+
+pub Exposing is Shown {
+  fn text(self) -> Text {
+    match self {
+      :as_one => "shared"
+      :one_by_one => "each"
+      :fixed(exposure) => exposure.stops()
+    }
+  }
+}
+
+pub Exposing is FromText {
+  misfit = "has to be shared, each, or a number of stops from -100 to 100"
+
+  fn read(text: Str) -> Exposing? {
+    match text {
+      "shared" => :as_one
+      "each" => :one_by_one
+      else => :fixed(try Exposure.of_stops(try text.to_float()))
+    }
+  }
+}
+
+pub data Shot { sun_angle: Elevation, sun: Direction, exposure: Exposure }
+
+pub fn plan(
+  scene: Scene,
+  view: View,
+  sun_angles: [Elevation],
+  bearing: F64,
+  exposing: Exposing,
+) -> List<Shot> {
+  claim result.size == sun_angles.size
+  claim if exposing is not :one_by_one {
+    every shot in result { shot.exposure == result[0].exposure }
+  }
+
+  claim if exposing is :fixed(asked) {
+    every shot in result { shot.exposure == asked }
+  }
+
+  metered = sun_angles.map(sun_angle => {
+    sun = planet.direction(sun_angle, bearing)
+    Shot { sun_angle, sun, exposure: meter(scene, view, sun) }
+  })
+
+  expose(metered, exposing)
+}
+
+// Takes shots that each have the exposure which would suit it alone.
+fn expose(metered: [Shot], exposing: Exposing) -> List<Shot> {
+  claim result.size == metered.size
+  claim if exposing is :one_by_one {
+    every i, shot in result { shot.exposure == metered[i].exposure }
+  }
+
+  // Sharing suits one of the pictures, and washes none of them out.
+  claim if exposing is :as_one {
+    every i, shot in result {
+      shot.exposure.tenths <= metered[i].exposure.tenths
+        and any other in metered { other.exposure == shot.exposure }
+    }
+  }
+
+  brightest = metered.min_by(shot => shot.exposure.tenths) else return []
+  metered.map(shot => Shot {
+    ..shot,
+    exposure: match exposing {
+      :as_one => brightest.exposure
+      :one_by_one => shot.exposure
+      :fixed(exposure) => exposure
+    },
+  })
+}
+
+// Averages square roots, so that neither the glow around the sun nor a black ridge decides it. The
+// sun's own disc is left out.
+fn meter(scene: Scene, view: View, sun: Direction) -> Exposure {
+  var total = 0.0, count = 0.0
+  for row in 0..meter_rows {
+    for column in 0..meter_columns {
+      look = view.direction(
+        F64(view.width) * (F64(column) + 0.5) / F64(meter_columns),
+        F64(view.height) * (F64(row) + 0.5) / F64(meter_rows),
+      )
+
+      if scene.surface_toward(look, sun) is :sun { continue }
+      total += spectrum.luminance(scene.light_from(look, sun).to_rgb()).sqrt()
+      count += 1.0
+    }
+  }
+
+  // A view is at least a degree wide, so the disc never fills it.
+  reading = (total / count).powi(2) + night_brightness
+  Exposure.of_stops((metered_brightness / reading).log2())
+    else panic("a reading is within 100 stops")
+}
