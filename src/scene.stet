@@ -54,10 +54,16 @@ pub fn Scene.light_from(self, look: Direction, sun: Direction) -> Spectrum {
   for far in @step_ends(ray, distance, sun) {
     point = ray.at((near + far) / 2.0)
     air = Air.at(planet.height_of(point), @haze)
-    drops = Spectrum.flat(@fog.scattering(point))
-    glow = (air.scattering(phases) + drops * fog_phase) * @direct_sunlight(point, sun)
-      + (air.even_scattering() + drops) * @skylight.at(point, sun)
-    gathering.add_air(glow, air.extinction + drops, far - near)
+    sunlight = @direct_sunlight(point, sun)
+    var glow =
+      air.scattering(phases) * sunlight + air.even_scattering() * @skylight.all_around(point, sun)
+
+    drops = @fog.scattering(point)
+    if drops > 0.0 {
+      glow += (sunlight * fog_phase + @skylight.from_above(point, sun)) * drops
+    }
+
+    gathering.add_air(glow, air.extinction + Spectrum.flat(drops), far - near)
     near = far
   }
 
@@ -120,5 +126,5 @@ fn Scene.light_leaving(self, surface: Surface, point: Point, sun: Direction) -> 
 
 fn Scene.land_light(self, point: Point, facing: F64, sun: Direction) -> Spectrum {
   planet.land_light(@direct_sunlight(point, sun), facing)
-    + planet.land_albedo * @skylight.at(point, sun)
+    + planet.land_albedo * @skylight.from_above(point, sun)
 }

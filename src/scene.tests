@@ -50,7 +50,9 @@ fn Scene.walked_sky(self, look: Direction, sun: Direction) -> Spectrum {
     drops = Spectrum.flat(@fog.scattering(point))
     glow = (air.scattering(phases) + drops * fog.phase(look.dot(sun))) * @walked_sunlight(
       point, sun,
-    ) + (air.gas + air.haze + drops) * @skylight.at(point, sun)
+    )
+      + (air.gas + air.haze) * @skylight.all_around(point, sun)
+      + drops * @skylight.from_above(point, sun)
     thickness = @walked_extinction(point) * step
     light += glow * (depth + thickness / 2.0).map(amount => (-amount).exp()) * step
     depth += thickness
@@ -165,6 +167,6 @@ test "under a wall that hides the sun, the air has only skylight" {
   }
 
   // However thick it is, air can't be brighter than the light that falls on it.
-  skylight = luminance(scene.skylight.at(planet.overhead(100.0), sun).to_rgb())
+  skylight = luminance(scene.skylight.from_above(planet.overhead(100.0), sun).to_rgb())
   expect 0.0 < luminance(scene.color(0.0, 0.0, 12.0)) <= 1.05 * skylight
 }

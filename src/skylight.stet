@@ -20,56 +20,77 @@ const even_phases = Phases { gas: 1.0 / (4.0 * pi), haze: 1.0 / (4.0 * pi) }
 // Across the grid, the sun climbs from underfoot to overhead, with the entries crowded around
 // sunset. Dusk can halve from one entry to the next, so they hold fourth roots, which blend without
 // creases.
-pub type Skylight { roots: Grid }
+pub type Skylight { around_roots: Grid, above_roots: Grid }
 
 pub fn Skylight.new(haze: Haze, absorption: Absorption) -> Skylight {
-  roots = Grid.of(sun_angles, heights, (across, up) => {
+  (around_roots, above_roots) = Grid.pair_of(sun_angles, heights, (across, up) => {
     signed = 2.0 * across - 1.0
     sun = planet.rising_by(signed * signed.abs())
 
     // The lowest row is a meter up, so that its rays have somewhere to go.
     height = max(up * up * planet.air_height, 1.0)
-    light_around(height, sun, haze, absorption).map(light => light.sqrt().sqrt())
+    light = survey(height, sun, haze, absorption)
+    (fourth_root(light.all_around), fourth_root(light.from_above))
   })
 
-  Skylight { roots }
+  Skylight { around_roots, above_roots }
 }
 
 // The light that arrives at the point, averaged over all directions, apart from the sun's own beam.
-pub fn Skylight.at(self, point: Point, sun: Direction) -> Spectrum {
+pub fn Skylight.all_around(self, point: Point, sun: Direction) -> Spectrum {
+  look_up(@around_roots, point, sun)
+}
+
+// The same, averaged as it falls on something level. Land and fog are lit by this, since they see
+// the blue overhead and little of the glow along the horizon.
+pub fn Skylight.from_above(self, point: Point, sun: Direction) -> Spectrum {
+  look_up(@above_roots, point, sun)
+}
+
+fn fourth_root(light: Spectrum) -> Spectrum { light.map(amount => amount.sqrt().sqrt()) }
+
+fn look_up(roots: Grid, point: Point, sun: Direction) -> Spectrum {
   sine = planet.sine_of_elevation(point, sun)
   across = (sine.abs().sqrt().copysign(sine) + 1.0) / 2.0
-  root = @roots.at(across, (planet.height_of(point) / planet.air_height).sqrt())
+  root = roots.at(across, (planet.height_of(point) / planet.air_height).sqrt())
   square = root * root
   square * square
 }
 
-fn light_around(height: F64, sun: Direction, haze: Haze, absorption: Absorption) -> Spectrum {
+type Survey { all_around: Spectrum, from_above: Spectrum }
+
+fn survey(height: F64, sun: Direction, haze: Haze, absorption: Absorption) -> Survey {
+  origin = planet.overhead(height)
   horizon = planet.horizon_sine(height)
-  var first_bounce = Spectrum.flat(0.0), returned = Spectrum.flat(0.0)
+  var around = no_bounce, above = no_bounce
   for pole in [1.0, -1.0] {
     for ring in 0..rings_per_side {
       // The rings crowd around the horizon, which is where a twilight sky has its light.
       out = (F64(ring) + 0.5) / F64(rings_per_side)
-      elevation = (horizon + (pole - horizon) * out * out).asin().to_degrees()
+      sine = horizon + (pole - horizon) * out * out
       share = (pole - horizon).abs() * out / F64(rings_per_side * rays_per_half_ring)
 
       // The two halves of a ring mirror each other.
       for turn in 0..rays_per_half_ring {
-        look = planet.direction(elevation, 180.0 * (F64(turn) + 0.5) / F64(rays_per_half_ring))
-        seen =
-          bounce(Ray { origin: planet.overhead(height), direction: look }, sun, haze, absorption)
-        first_bounce += seen.of_sunlight * share
-        returned += seen.of_even_light * share
+        bearing = 180.0 * (F64(turn) + 0.5) / F64(rays_per_half_ring)
+        ray = Ray { origin, direction: planet.direction(sine.asin().to_degrees(), bearing) }
+        seen = bounce(ray, sun, haze, absorption) * share
+        around += seen
+        above += seen * (4.0 * max(sine, 0.0))  // That weight averages 1 over the sphere.
       }
     }
   }
 
-  first_bounce / (1.0 - returned)
+  all_around = around.of_sunlight / (1.0 - around.of_even_light)
+  Survey { all_around, from_above: above.of_sunlight + above.of_even_light * all_around }
 }
 
 // What one bounce sends back along a ray, from the sun, and from a light of 1 on all sides.
 type Bounce { of_sunlight: Spectrum, of_even_light: Spectrum }
+
+Bounce is vector
+
+const no_bounce = Bounce { of_sunlight: Spectrum.flat(0.0), of_even_light: Spectrum.flat(0.0) }
 
 fn bounce(ray: Ray, sun: Direction, haze: Haze, absorption: Absorption) -> Bounce {
   ground = ray.distance_to_ground()

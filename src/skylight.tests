@@ -1,7 +1,11 @@
 import ./spectrum { Rgb, luminance }
 
 fn Skylight.on_ground(self, sun_angle: F64) -> Rgb {
-  @at(planet.overhead(2.0), planet.direction(sun_angle, 0.0)).to_rgb()
+  @from_above(planet.overhead(2.0), planet.direction(sun_angle, 0.0)).to_rgb()
+}
+
+fn is_close(found: Spectrum, expected: Spectrum) -> Bool {
+  (luminance(found.to_rgb()) / luminance(expected.to_rgb())).is_near(1.0, 0.15)
 }
 
 test "the table is within 15% of working each point out by itself" {
@@ -10,9 +14,9 @@ test "the table is within 15% of working each point out by itself" {
   for height in [2.0, 900.0, 7_000.0, 30_000.0] {
     for sun_angle in [90.0, 33.0, 4.0, 0.0, -2.5, -6.0] {
       sun = planet.direction(sun_angle, 0.0)
-      expected = luminance(light_around(height, sun, 2.0, absorption).to_rgb())
-      found = luminance(skylight.at(planet.overhead(height), sun).to_rgb())
-      expect found.is_near(expected, 0.15 * expected)
+      expected = survey(height, sun, 2.0, absorption)
+      expect is_close(skylight.all_around(planet.overhead(height), sun), expected.all_around)
+      expect is_close(skylight.from_above(planet.overhead(height), sun), expected.from_above)
     }
   }
 }
@@ -33,8 +37,7 @@ test "skylight fades as the sun sinks, is blue at dusk, and is gone at midnight"
 test "dusk is about as bright as it's measured to be" {
   skylight = Skylight.new(2.0, Absorption.new(2.0))
 
-  // The light is an average with the dark ground, so the sky's half has about twice as much.
-  lux = 2.0 * pi * 128_000.0
+  lux = pi * 128_000.0
   expect 400.0 < luminance(skylight.on_ground(0.0)) * lux < 1_600.0
   expect 1.5 < luminance(skylight.on_ground(-6.0)) * lux < 10.0
 }
