@@ -8,12 +8,18 @@ pub type Haze = F64 where 0.0 <= it <= 100.0, "has to be from 0 to 100"
 
 const gas_scale_height = 8_000.0
 const haze_scale_height = 1_200.0
+const dust_peak_height = 18_000.0
+const dust_half_depth = 10_000.0
 const ozone_peak_height = 25_000.0
 const ozone_half_depth = 15_000.0
 
 const gas_at_ground = Spectrum.by_wavelength(nm => 13.56e-6 * (550.0 / nm).powi(4))
 const haze_at_ground = Spectrum.by_wavelength(nm => 20e-6 * 550.0 / nm)  // For a Haze of 1.
-const ozone_at_peak = Spectrum { bands: [0.02, 0.13, 0.48, 1.16, 2.07, 2.50, 1.88, 1.00] } * 1e-6
+
+// A veil of dust in the stratosphere, which is there on the clearest day. It stays sunlit after
+// sunset, and gives twilight its rose.
+const dust_at_peak = Spectrum.by_wavelength(nm => 0.8e-6 * 550.0 / nm)
+const ozone_at_peak = Spectrum { bands: [0.02, 0.13, 0.48, 1.16, 2.07, 2.50, 1.88, 1.00] } * 1.25e-6
 
 const haze_albedo = 0.9  // Haze scatters this share of what it takes, and absorbs the rest.
 const haze_asymmetry = 0.7
@@ -24,8 +30,13 @@ pub data Air { gas: Spectrum, haze: Spectrum, extinction: Spectrum }
 pub fn Air.at(height: F64, haziness: Haze) -> Air {
   gas = gas_at_ground * (-height / gas_scale_height).exp()
   haze = haze_at_ground * (haziness * (-height / haze_scale_height).exp())
-  ozone = ozone_at_peak * max(1.0 - (height - ozone_peak_height).abs() / ozone_half_depth, 0.0)
+    + dust_at_peak * layer(height, dust_peak_height, dust_half_depth)
+  ozone = ozone_at_peak * layer(height, ozone_peak_height, ozone_half_depth)
   Air { gas, haze: haze * haze_albedo, extinction: gas + haze + ozone }
+}
+
+fn layer(height: F64, peak_height: F64, half_depth: F64) -> F64 {
+  max(1.0 - (height - peak_height).abs() / half_depth, 0.0)
 }
 
 // How much of what's scattered turns toward the eye, per steradian.

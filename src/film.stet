@@ -16,7 +16,14 @@ pub fn Exposure.stops(self) -> Text { (F64(@tenths) / 10.0).to_fixed(1) }
 
 // A sky has far more contrast than paint can show. Raising its brightness to this power brings the
 // glow and the dusk closer together, and leaves their hues alone.
-const contrast = 0.75
+const contrast = 0.7
+
+// Colors look weaker on a cloth than in a sky that's a hundred times as bright. This makes up for
+// it.
+const colorfulness = 1.45
+
+// Each channel spills this much into the others, so that even a deep red sun burns out to white.
+const spill = 0.03
 
 // Returns sRGB channels from 0 to 1. Each one levels off by itself, so that a very bright red goes
 // through orange and yellow to white, as it does to the eye.
@@ -25,7 +32,8 @@ pub fn Exposure.develop(self, light: Rgb) -> Rgb {
   brightness = spectrum.luminance(exposed)
   if brightness == 0.0 { return Rgb.zero() }
 
-  softened = exposed * brightness.pow(contrast - 1.0)
+  hue = (exposed / brightness + spill).map(channel => channel.pow(colorfulness))
+  softened = hue * (brightness.pow(contrast) / spectrum.luminance(hue))
   softened.map(channel => colors.linear_to_srgb(-(-channel).expm1()))
 }
 

@@ -33,3 +33,10 @@ test "a level between two bytes averages out over a patch" {
 
   expect (F64(total) / 400.0).is_near(100.25, 0.03)
 }
+
+test "gray stays gray, and a red sun burns out to white" {
+  exposure = Exposure { tenths: 0 }
+  middle = exposure.develop(gray(0.5))
+  expect middle.x.is_near(middle.y, 1e-12) and middle.y.is_near(middle.z, 1e-12)
+  expect exposure.develop(vec3(1e5, 1e4, 0.0)).z > 0.99
+}

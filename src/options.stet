@@ -15,15 +15,15 @@ pub data Options {
   out: cli.File,                 // the folder to write to
   sun: SunAngles,                // the sun's degrees above the horizon, such as 8,4,0,-3
   sun_bearing: Bearing = 0,      // the sun's degrees to the right of the picture's middle
-  haze: Haze = 2,                // 0 is pure air, 1 is clear and 10 is very hazy
-  fog: FogHeight = 500,          // how high the fog lies in the valley, or 0 for none
-  distance: Distance = 8000,     // how far off the ridge is
-  eye: EyeHeight = 600,          // your height above the valley floor
+  haze: Haze = 1.5,              // 0 is pure air, 1 is clear and 10 is very hazy
+  fog: FogHeight = 650,          // how high the fog lies in the valley, or 0 for none
+  distance: Distance = 10_000,   // how far off the ridge is
+  eye: EyeHeight = 900,          // your height above the valley floor
   exposure: Exposing = :as_one,  // shared, each, or a number of stops
   width: Side = 1600,            // the picture's width
   span: Sweep = 80,              // the degrees from its left edge to its right
-  top: Elevation = 30,           // the degrees above the horizon of its top edge
-  bottom: Elevation = -6,        // and of its bottom edge
+  top: Elevation = 26,           // the degrees above the horizon of its top edge
+  bottom: Elevation = -10,       // and of its bottom edge
 } where bottom < top, "--bottom has to be below --top"
 
 pub Options is cli.Cli {

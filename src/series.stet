@@ -9,8 +9,8 @@ import ./view { Elevation, View }
 const meter_columns = 32
 const meter_rows = 24
 
-const metered_brightness = 0.55  // What the meter's reading is exposed to.
-const night_brightness = 1e-8    // A moonless sky. Nothing darker is exposed for any longer.
+const metered_brightness = 0.7  // What the meter's reading is exposed to.
+const night_brightness = 1e-8   // A moonless sky. Nothing darker is exposed for any longer.
 
 pub type Exposing = as_one | one_by_one | fixed(Exposure)
 
