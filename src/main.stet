@@ -2,6 +2,7 @@
 import cli
 import io
 import system
+import ./chart { Chart }
 import ./fog { Fog }
 import ./options { Options }
 import ./panorama
@@ -27,13 +28,25 @@ fn run(options: Options) {
   ridge = Ridge.new(read_profile(options.profile.path()), options.distance)
   scene = Scene.new(options.eye, ridge, Fog { height: options.fog }, options.haze)
   shots = series.plan(scene, view, options.sun.angles, options.sun_bearing, options.exposure)
+  column = view.column_at(options.chart_at)
+  for shot in shots {
+    rows = chart.sky_rows(scene, view, shot.sun, column).size
+    if rows < options.colors {
+      fail Mistake {
+        message: "with the sun at {shot.sun_angle}, the chart's column has {rows.with_noun("row", "rows")} of sky, "
+          + "and --colors needs {options.colors}. Try another --chart-at, a higher --top or a larger --width",
+      }
+    }
+  }
+
   folder = options.out.path()
   io.make_folders(folder)
   for index, shot in shots {
     name = file_stem(index + 1, shots.size, shot.sun_angle)
     picture = panorama.render(scene, view, shot.sun, shot.exposure)
+    paints = Chart.of(scene, shot, picture, column, options.colors)
     io.save("{folder}/{name}.ppm", picture.to_ppm())
-    Console.print("{name}: exposure {shot.exposure.stops()}")
+    io.write_stdout("{name}: {paints.to_text()}\n")
   }
 }
 

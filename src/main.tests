@@ -1,4 +1,5 @@
 // These tests run the real main on a simulated machine.
+import codec
 import server/scenarios { CommandResult, read_file_bytes, run_command, write_file }
 
 fn with_tool(scene: fn()) {
@@ -21,12 +22,13 @@ fn expect_refusal(arguments: Str, message: Str) {
   outcome = skies(arguments)
   expect outcome.exit_code == 2 and outcome.stdout == ""
   expect outcome.stderr.contains(message)
-  expect scenarios.read_file_bytes("out/01-sun+5.ppm") is none
+  expect scenarios.count_files_containing("P6") == 0
 }
 
 test "writes a panorama for each angle, with sky above and land below" with scenarios {
   with_tool(() => {
     expect skies("--sun 50,-1.5 --fog 0").exit_code == 0
+    expect scenarios.count_files_containing("P6") == 2
     day = pixels_of("01-sun+50")
     expect day[2] > day[1] > day[0]
     expect day[day.size - 1] < day[2]
@@ -44,6 +46,7 @@ fn exposures_of(arguments: Str) -> List<Text> {
 fn average(pixels: [u8]) -> Int { pixels.sum(level => Int(level)) / pixels.size }
 
 test "a series shares the exposure of its brightest picture, wherever that comes" with scenarios {
+  set_time_limit(120s)
   with_tool(() => {
     [first, second, third] = exposures_of("--sun -4,12,2") else panic("there are three pictures")
     expect first == second == third
@@ -68,6 +71,58 @@ test "when asked, each picture is exposed by itself, but night stays black" with
   })
 }
 
+// A line of a printed chart.
+type Paint { hex: Text, elevation: F64, percent_up: F64 }
+
+fn paints_in(chart: Str) -> List<Paint> {
+  chart.lines().filter(line => line.starts_with("  #")).map(line => {
+    [hex, degrees, percent] = line.words().list() else panic("a line has three columns")
+    Paint {
+      hex,
+      elevation: degrees.trim_suffix("°").to_float() else panic("not an angle"),
+      percent_up: percent.trim_suffix("%").to_float() else panic("not a percentage"),
+    }
+  })
+}
+
+test "each chart has the colors asked for, from its own picture's sky" with scenarios {
+  set_time_limit(120s)
+  count = each(1, 4, 10)
+  with_tool(() => {
+    charts = skies("--sun 13,-3,-90 --chart-at 50 --sun-bearing 1 --colors {count}").stdout
+      .split_text("\n\n")
+      .list()
+    for index, name in ["01-sun+13", "02-sun-3", "03-sun-90"] {
+      paints = paints_in(charts[index])
+      expect charts[index].starts_with(name)
+      expect paints.size == count
+        and Set.of(paints.map(paint => paint.elevation.bits())).size == count
+
+      pixels = pixels_of(name)
+      for paint in paints {
+        // Each row is 2 degrees, down from 26. In this column, the ridge is in the row from 0 to 2.
+        row = ((26.0 - paint.elevation) / 2.0).to_int() else panic("it's finite")
+        expect paint.hex == "#{codec.hex(pixels[3 * (40 * row + 20)..][..3])}"
+        expect paint.percent_up.is_near((paint.elevation + 10.0) / 36.0 * 100.0, 0.051)
+        expect paint.elevation > 2.0
+        expect index != 0 or paint.elevation != 13.0  // That's the sun's disc.
+      }
+    }
+  })
+}
+
+test "too little sky for any one chart stops the whole series" with scenarios {
+  set_time_limit(120s)
+  with_tool(() => {
+    // The column has 12 rows above the ridge, and the second sun takes one of them.
+    expect_refusal(
+      "--sun 6,13 --chart-at 50 --sun-bearing 1 --colors 12",
+      "with the sun at 13, the chart's column has 11 rows of sky, and --colors needs 12",
+    )
+    expect_refusal("--sun 5 --top -2", "has 0 rows of sky")
+  })
+}
+
 test "a wrong option is named, and nothing is written" with scenarios {
   with_tool(() => {
     expect_refusal("", "--sun is needed")
@@ -76,6 +131,7 @@ test "a wrong option is named, and nothing is written" with scenarios {
     expect_refusal("--sun 5,nan", "--sun has to be angles")
     expect_refusal("--sun 5 --haze -1", "--haze: has to be from 0 to 100")
     expect_refusal("--sun 5 --exposure auto", "--exposure has to be shared, each, or a number")
+    expect_refusal("--sun 5 --colors 0", "--colors: has to be at least 1")
     expect_refusal("--sun 5 --top 3 --bottom 4", "--bottom has to be below --top")
     expect_refusal("--sun 5 --top 0.1 --bottom 0", "a picture of 1 to 20000 rows")
   })

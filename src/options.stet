@@ -1,15 +1,16 @@
 // The command line. The comments on `Options` are the text of --help.
 import cli
 import ./air { Haze }
+import ./chart { ColorCount }
 import ./fog { FogHeight }
 import ./ridge { Distance }
 import ./scene { EyeHeight }
 import ./series { Exposing }
-import ./view { Elevation, Side, Sweep }
+import ./view { Elevation, Percent, Side, Sweep }
 
 pub type Bearing = F64 where -180.0 <= it <= 180.0, "has to be from -180 to 180 degrees"
 
-// Renders the sky over a ridge for each angle of the sun, as a panorama.
+// Renders the sky over a ridge for each angle of the sun, as a panorama and a paint chart.
 pub data Options {
   profile: cli.File,             // the ridge, as a position and a height in meters on each line
   out: cli.File,                 // the folder to write to
@@ -20,6 +21,8 @@ pub data Options {
   distance: Distance = 10_000,   // how far off the ridge is
   eye: EyeHeight = 900,          // your height above the valley floor
   exposure: Exposing = :as_one,  // shared, each, or a number of stops
+  colors: ColorCount = 7,        // how many colors each chart has
+  chart_at: Percent = 35,        // how far across the picture they're read
   width: Side = 1600,            // the picture's width
   span: Sweep = 80,              // the degrees from its left edge to its right
   top: Elevation = 26,           // the degrees above the horizon of its top edge
@@ -36,6 +39,7 @@ pub Options is cli.Cli {
   distance as "--distance METERS",
   eye as "--eye METERS",
   exposure as "--exposure CHOICE",
+  chart_at as "--chart-at PERCENT",
   width as "--width PIXELS",
   span as "--span DEGREES",
   top as "--top DEGREES",

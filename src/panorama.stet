@@ -34,13 +34,25 @@ pub fn render(scene: Scene, view: View, sun: Direction, exposure: Exposure) -> P
 }
 
 // Returns what's at the pixel's middle, or none if one of its corners shows something else.
-fn surface_filling(scene: Scene, view: View, sun: Direction, column: Int, row: Int) -> Surface? {
+pub fn surface_filling(
+  scene: Scene,
+  view: View,
+  sun: Direction,
+  column: Int,
+  row: Int,
+) -> Surface? {
   middle = scene.surface_toward(view.direction(F64(column) + 0.5, F64(row) + 0.5), sun)
   for (x, y) in [(column, row), (column + 1, row), (column, row + 1), (column + 1, row + 1)] {
     if scene.surface_toward(view.direction(F64(x), F64(y)), sun) != middle { return none }
   }
 
   middle
+}
+
+pub fn Panorama.color_at(self, column: Int, row: Int) -> Color {
+  require 0 <= column < @view.width, 0 <= row < @view.height
+
+  @pixels[row * @view.width + column]
 }
 
 pub fn Panorama.to_ppm(self) -> List<u8> {

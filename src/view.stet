@@ -6,6 +6,7 @@ pub const max_side = 20_000
 pub type Side = Int where 1 <= it <= max_side, "has to be from 1 to 20000 pixels"
 pub type Elevation = F64 where -90.0 <= it <= 90.0, "has to be from -90 to 90 degrees"
 pub type Sweep = F64 where 1.0 <= it <= 360.0, "has to be from 1 to 360 degrees"
+pub type Percent = F64 where 0.0 <= it <= 100.0, "has to be from 0 to 100"
 
 pub type View { pub readonly width: Side, pub readonly height: Side, top: F64, pixel_angle: F64 }
 
@@ -23,9 +24,15 @@ pub fn View.direction(self, x: F64, y: F64) -> Direction {
 
 pub fn View.elevation(self, y: F64) -> F64 { @top - y * @pixel_angle }
 
+// The column that's this far from the left edge to the right.
+pub fn View.column_at(self, across: Percent) -> Int {
+  (across / 100.0 * F64(@width)).to_int_clamped(0, @width - 1)
+}
+
 test "a view is centered straight ahead, and its height follows from its angles" {
   view = View.of(200, 100.0, -5.0, 30.0) else panic("it has 70 rows")
   expect view.height == 70
+  expect [0.0, 35.0, 100.0].map(across => view.column_at(across)) == [0, 70, 199]
   expect view.direction(0.0, 0.0) == planet.direction(30.0, -50.0)
   expect view.direction(200.0, 70.0) == planet.direction(-5.0, 50.0)
 }

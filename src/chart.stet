@@ -1,0 +1,95 @@
+// The paint chart of a panorama: a few of the pixels in one column of its sky.
+import colors { Color }
+import ./palette
+import ./panorama { Panorama }
+import ./planet { Direction }
+import ./scene { Scene }
+import ./series { Shot }
+import ./view { View }
+
+pub type ColorCount = Int where it >= 1, "has to be at least 1"
+
+pub data Swatch { row: Int, color: Color }
+
+pub type Chart {
+  pub readonly shot: Shot,
+  pub readonly view: View,
+  pub readonly column: Int,
+  pub readonly swatches: List<Swatch>,
+}
+
+// The rows in which this column shows nothing but sky, from the top down.
+pub fn sky_rows(scene: Scene, view: View, sun: Direction, column: Int) -> List<Int> {
+  claim every row in result {
+    0 <= row < view.height and panorama.surface_filling(scene, view, sun, column, row) is some(:sky)
+  }
+
+  claim every i in 1..result.size { result[i - 1] < result[i] }
+
+  var rows = List<Int>()
+  for row in 0..view.height {
+    if panorama.surface_filling(scene, view, sun, column, row) is some(:sky) { rows.push(row) }
+  }
+
+  rows
+}
+
+// `picture` is what was rendered of this scene for this shot.
+pub fn Chart.of(
+  scene: Scene,
+  shot: Shot,
+  picture: Panorama,
+  column: Int,
+  count: ColorCount,
+) -> Chart {
+  require 0 <= column < picture.view.width
+  require count <= sky_rows(scene, picture.view, shot.sun, column).size
+
+  claim result.swatches.size == count
+  claim result.column == column and identical(result.view, picture.view)
+  claim every swatch in result.swatches {
+    0 <= swatch.row < picture.view.height
+      and swatch.color == picture.pixels[swatch.row * picture.view.width + column]
+      and panorama.surface_filling(scene, picture.view, shot.sun, column, swatch.row) is some(:sky)
+  }
+
+  // No height is used twice to make up the number.
+  claim every i in 1..count { result.swatches[i - 1].row < result.swatches[i].row }
+
+  rows = sky_rows(scene, picture.view, shot.sun, column)
+  gradient = rows.map(row => picture.color_at(column, row))
+  chosen = palette.choose(gradient, count)
+
+  var swatches = List<Swatch>()
+  for at, row in rows {
+    invariant swatches.size == chosen[..at].count(is_chosen => is_chosen)
+
+    if chosen[at] { swatches.push(Swatch { row, color: gradient[at] }) }
+  }
+
+  Chart { shot, view: picture.view, column, swatches }
+}
+
+pub fn Swatch.hex(self) -> Text { "#{Int(@color.rgba >> 8).hex(6)}" }
+
+// The swatch's degrees above the horizon.
+pub fn Chart.elevation(self, swatch: Swatch) -> F64 { @view.elevation(F64(swatch.row) + 0.5) }
+
+// How far the swatch is from the picture's bottom edge to its top.
+pub fn Chart.percent_up(self, swatch: Swatch) -> F64 {
+  100.0 * (1.0 - (F64(swatch.row) + 0.5) / F64(@view.height))
+}
+
+pub fn Chart.title(self) -> Text {
+  "Sun at {@shot.sun_angle}°, exposure {@shot.exposure.stops()}"
+}
+
+pub fn Chart.to_text(self) -> Text {
+  var text = "{@title()}\n  color    elevation  up the picture\n"
+  for swatch in @swatches {
+    elevation = @elevation(swatch).to_fixed(2).pad_start(8)
+    text.add("  {swatch.hex()}  {elevation}°  {@percent_up(swatch).to_fixed(1).pad_start(13)}%\n")
+  }
+
+  text
+}
