@@ -15,6 +15,7 @@ pub type Chart {
   pub readonly shot: Shot,
   pub readonly view: View,
   pub readonly column: Int,
+  pub readonly strip: List<Color>,  // The whole column from the top down, with its land too.
   pub readonly swatches: List<Swatch>,
 }
 
@@ -56,8 +57,9 @@ pub fn Chart.of(
   // No height is used twice to make up the number.
   claim every i in 1..count { result.swatches[i - 1].row < result.swatches[i].row }
 
+  strip = List.filled_by(picture.view.height, row => picture.color_at(column, row))
   rows = sky_rows(scene, picture.view, shot.sun, column)
-  gradient = rows.map(row => picture.color_at(column, row))
+  gradient = rows.map(row => strip[row])
   chosen = palette.choose(gradient, count)
 
   var swatches = List<Swatch>()
@@ -67,10 +69,10 @@ pub fn Chart.of(
     if chosen[at] { swatches.push(Swatch { row, color: gradient[at] }) }
   }
 
-  Chart { shot, view: picture.view, column, swatches }
+  Chart { shot, view: picture.view, column, strip, swatches }
 }
 
-pub fn Swatch.hex(self) -> Text { "#{Int(@color.rgba >> 8).hex(6)}" }
+pub fn hex(color: Color) -> Text { "#{Int(color.rgba >> 8).hex(6)}" }
 
 // The swatch's degrees above the horizon.
 pub fn Chart.elevation(self, swatch: Swatch) -> F64 { @view.elevation(F64(swatch.row) + 0.5) }
@@ -88,7 +90,9 @@ pub fn Chart.to_text(self) -> Text {
   var text = "{@title()}\n  color    elevation  up the picture\n"
   for swatch in @swatches {
     elevation = @elevation(swatch).to_fixed(2).pad_start(8)
-    text.add("  {swatch.hex()}  {elevation}°  {@percent_up(swatch).to_fixed(1).pad_start(13)}%\n")
+    text.add(
+      "  {hex(swatch.color)}  {elevation}°  {@percent_up(swatch).to_fixed(1).pad_start(13)}%\n"
+    )
   }
 
   text

@@ -2,6 +2,7 @@
 import cli
 import io
 import system
+import ./card
 import ./chart { Chart }
 import ./fog { Fog }
 import ./options { Options }
@@ -46,6 +47,7 @@ fn run(options: Options) {
     picture = panorama.render(scene, view, shot.sun, shot.exposure)
     paints = Chart.of(scene, shot, picture, column, options.colors)
     io.save("{folder}/{name}.ppm", picture.to_ppm())
+    io.save("{folder}/{name}.svg", card.draw(paints))
     io.write_stdout("{name}: {paints.to_text()}\n")
   }
 }

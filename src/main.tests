@@ -1,6 +1,6 @@
 // These tests run the real main on a simulated machine.
 import codec
-import server/scenarios { CommandResult, read_file_bytes, run_command, write_file }
+import server/scenarios { CommandResult, read_file, read_file_bytes, run_command, write_file }
 
 fn with_tool(scene: fn()) {
   ridge = "-9000 0\n-1500 1800\n0 1100\n1600 1600\n9000 0\n"
@@ -99,11 +99,15 @@ test "each chart has the colors asked for, from its own picture's sky" with scen
         and Set.of(paints.map(paint => paint.elevation.bits())).size == count
 
       pixels = pixels_of(name)
+      card = read_file("out/{name}.svg") else panic("the card wasn't written")
+      expect card.count("<rect x=\"252\"") == count
       for paint in paints {
         // Each row is 2 degrees, down from 26. In this column, the ridge is in the row from 0 to 2.
         row = ((26.0 - paint.elevation) / 2.0).to_int() else panic("it's finite")
         expect paint.hex == "#{codec.hex(pixels[3 * (40 * row + 20)..][..3])}"
         expect paint.percent_up.is_near((paint.elevation + 10.0) / 36.0 * 100.0, 0.051)
+        expect card.contains("fill=\"{paint.hex}\"/>") and card.contains(">{paint.hex}</text>")
+        expect card.contains(">{paint.elevation.to_fixed(2)}°, {paint.percent_up.to_fixed(1)}% up<")
         expect paint.elevation > 2.0
         expect index != 0 or paint.elevation != 13.0  // That's the sun's disc.
       }

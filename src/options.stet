@@ -22,7 +22,7 @@ pub data Options {
   eye: EyeHeight = 900,          // your height above the valley floor
   exposure: Exposing = :as_one,  // shared, each, or a number of stops
   colors: ColorCount = 7,        // how many colors each chart has
-  chart_at: Percent = 35,        // how far across the picture they're read
+  chart_at: Percent = 20,        // how far across the picture they're read
   width: Side = 1600,            // the picture's width
   span: Sweep = 80,              // the degrees from its left edge to its right
   top: Elevation = 26,           // the degrees above the horizon of its top edge

@@ -1,0 +1,62 @@
+// Draws a paint chart as an SVG card to pin up. On the left is the chart's column of the picture,
+// and a line leads from each paint to its height there.
+import markup
+import ./chart { Chart }
+
+const width = 560
+const margin = 32
+const header_height = 100
+const least_strip_height = 448
+const least_swatch_pitch = 56
+
+const strip_right = 172
+const swatch_left = 252
+const label_left = 388
+
+pub fn draw(paints: Chart) -> Text {
+  strip_height = max(least_strip_height, least_swatch_pitch * paints.swatches.size)
+  height = header_height + strip_height + margin
+  across = 100.0 * (F64(paints.column) + 0.5) / F64(paints.view.width)
+  entries = List.filled_by(paints.swatches.size, index => entry(paints, index, strip_height))
+  card: Html = """
+    <svg xmlns="http://www.w3.org/2000/svg" width="{width}" height="{height}" font-family="sans-serif" fill="#222">
+    <title>{paints.title()}</title>
+    <rect width="{width}" height="{height}" fill="#f6f4ef"/>
+    <text x="{margin}" y="48" font-size="22">{paints.title()}</text>
+    <text x="{margin}" y="74" font-size="13" fill="#666">The sky {across.to_fixed(0)}% of the way across, with heights from the bottom edge</text>
+    {strip(paints, strip_height)}
+    {entries}</svg>
+
+    """
+  card.xml()
+}
+
+fn strip(paints: Chart, strip_height: Int) -> Html {
+  var stops = List<Html>()
+  for row, color in paints.strip {
+    offset = (F64(row) + 0.5) / F64(paints.strip.size)
+    stops.push("<stop offset='{offset.to_fixed(5)}' stop-color='{chart.hex(color)}'/>")
+  }
+
+  """
+    <linearGradient id="sky" x2="0" y2="1">{stops}</linearGradient>
+    <rect x="{margin}" y="{header_height}" width="{strip_right - margin}" height="{strip_height}" fill="url(#sky)"/>
+    """
+}
+
+// The swatches are spaced evenly, however close their heights are.
+fn entry(paints: Chart, index: Int, strip_height: Int) -> Html {
+  swatch = paints.swatches[index]
+  pitch = strip_height / paints.swatches.size
+  top = header_height + index * pitch
+  middle = top + pitch / 2 - 4
+  on_strip =
+    (F64(header_height) + F64(strip_height) * (1.0 - paints.percent_up(swatch) / 100.0)).to_fixed(1)
+  """
+    <path d="M{strip_right - 14} {on_strip}h28L{swatch_left - 14} {middle}h14" fill="none" stroke="#888"/>
+    <rect x="{swatch_left}" y="{top}" width="120" height="{pitch - 8}" fill="{chart.hex(swatch.color)}"/>
+    <text x="{label_left}" y="{middle - 3}" font-family="monospace" font-size="17">{chart.hex(swatch.color)}</text>
+    <text x="{label_left}" y="{middle + 15}" font-size="13" fill="#666">{paints.elevation(swatch).to_fixed(2)}°, {paints.percent_up(swatch).to_fixed(1)}% up</text>
+
+    """
+}
