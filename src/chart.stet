@@ -65,6 +65,8 @@ pub fn Chart.of(
   var swatches = List<Swatch>()
   for at, row in rows {
     invariant swatches.size == chosen[..at].count(is_chosen => is_chosen)
+    invariant every i in 1..swatches.size { swatches[i - 1].row < swatches[i].row }
+    invariant if swatches.size > 0 { at > 0 and swatches[swatches.size - 1].row <= rows[at - 1] }
 
     if chosen[at] { swatches.push(Swatch { row, color: gradient[at] }) }
   }

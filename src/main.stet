@@ -22,6 +22,15 @@ fn read_profile(path: Path) -> Profile {
 }
 
 fn run(options: Options) {
+  // Every picture of a series is rendered with the same exposure, unless the painter asks
+  // otherwise.
+  claim before panorama.render(_, _, _, exposure) {
+    options.exposure is :one_by_one
+      or every panorama.render(_, _, _, earlier) returned _ { earlier == exposure }
+  }
+
+  claim before Chart.of(_, _, _, _, count) { count == options.colors }
+
   view = View.of(options.width, options.span, options.bottom, options.top) else fail Mistake {
     message: "--width, --span, --top and --bottom have to give a picture of 1 to 20000 rows",
   }

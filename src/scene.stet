@@ -45,6 +45,9 @@ pub fn Scene.surface_toward(self, look: Direction, sun: Direction) -> Surface {
 // The light that reaches the eye from this direction, where sunlight in space brings 1 to a surface
 // that faces it.
 pub fn Scene.light_from(self, look: Direction, sun: Direction) -> Spectrum {
+  // The sun's beam has no way into the air that goes around the test for shadow.
+  claim never uses Absorption.sunlight_at except [Scene.direct_sunlight]
+
   ray = Ray { origin: @eye, direction: look }
   (surface, distance) = @follow(ray, sun)
   phases = Phases.at(look.dot(sun))
