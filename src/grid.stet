@@ -8,24 +8,11 @@ pub type Grid { columns: Side, rows: Side, cells: List<Spectrum> }
 
 // `value_at` is given how far across and how far up an entry is, each from 0 to 1.
 pub fn Grid.of(columns: Side, rows: Side, value_at: pure fn(F64, F64) -> Spectrum) -> Grid {
-  Grid { columns, rows, cells: tabulate(columns, rows, value_at) }
-}
-
-// Makes two grids whose entries come out of the same work.
-pub fn Grid.pair_of(
-  columns: Side,
-  rows: Side,
-  values_at: pure fn(F64, F64) -> (Spectrum, Spectrum),
-) -> (Grid, Grid) {
-  pairs = tabulate(columns, rows, values_at)
-  first = Grid { columns, rows, cells: pairs.map(pair => pair.0) }
-  (first, Grid { columns, rows, cells: pairs.map(pair => pair.1) })
-}
-
-fn tabulate<T>(columns: Side, rows: Side, value_at: pure fn(F64, F64) -> T) -> List<T> {
-  parallel.filled_by(columns * rows, cell => {
+  cells = parallel.filled_by(columns * rows, cell => {
     value_at(F64(cell % columns) / F64(columns - 1), F64(cell / columns) / F64(rows - 1))
   })
+
+  Grid { columns, rows, cells }
 }
 
 pub fn Grid.at(self, across: F64, up: F64) -> Spectrum {

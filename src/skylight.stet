@@ -12,6 +12,7 @@ import ./spectrum { Spectrum }
 const sun_angles = 96
 const heights = 16
 const rings_per_side = 6  // Rays go out in this many rings above the horizon, and as many below.
+const rings_overhead = 3
 const rays_per_half_ring = 6
 const steps_per_ray = 24
 
@@ -23,16 +24,8 @@ const even_phases = Phases { gas: 1.0 / (4.0 * pi), haze: 1.0 / (4.0 * pi) }
 pub type Skylight { around_roots: Grid, above_roots: Grid }
 
 pub fn Skylight.new(haze: Haze, absorption: Absorption) -> Skylight {
-  (around_roots, above_roots) = Grid.pair_of(sun_angles, heights, (across, up) => {
-    signed = 2.0 * across - 1.0
-    sun = planet.rising_by(signed * signed.abs())
-
-    // The lowest row is a meter up, so that its rays have somewhere to go.
-    height = max(up * up * planet.air_height, 1.0)
-    light = survey(height, sun, haze, absorption)
-    (fourth_root(light.all_around), fourth_root(light.from_above))
-  })
-
+  around_roots = tabulate((height, sun) => light_around(height, sun, haze, absorption))
+  above_roots = tabulate((height, sun) => light_above(height, sun, haze, absorption, around_roots))
   Skylight { around_roots, above_roots }
 }
 
@@ -47,7 +40,16 @@ pub fn Skylight.from_above(self, point: Point, sun: Direction) -> Spectrum {
   look_up(@above_roots, point, sun)
 }
 
-fn fourth_root(light: Spectrum) -> Spectrum { light.map(amount => amount.sqrt().sqrt()) }
+fn tabulate(light_at: pure fn(F64, Direction) -> Spectrum) -> Grid {
+  Grid.of(sun_angles, heights, (across, up) => {
+    signed = 2.0 * across - 1.0
+    sun = planet.rising_by(signed * signed.abs())
+
+    // The lowest row is a meter up, so that its rays have somewhere to go.
+    height = max(up * up * planet.air_height, 1.0)
+    light_at(height, sun).map(amount => amount.sqrt().sqrt())
+  })
+}
 
 fn look_up(roots: Grid, point: Point, sun: Direction) -> Spectrum {
   sine = planet.sine_of_elevation(point, sun)
@@ -57,40 +59,70 @@ fn look_up(roots: Grid, point: Point, sun: Direction) -> Spectrum {
   square * square
 }
 
-type Survey { all_around: Spectrum, from_above: Spectrum }
-
-fn survey(height: F64, sun: Direction, haze: Haze, absorption: Absorption) -> Survey {
-  origin = planet.overhead(height)
+fn light_around(height: F64, sun: Direction, haze: Haze, absorption: Absorption) -> Spectrum {
   horizon = planet.horizon_sine(height)
-  var around = no_bounce, above = no_bounce
+  var total = Bounce { of_sunlight: Spectrum.flat(0.0), of_even_light: Spectrum.flat(0.0) }
   for pole in [1.0, -1.0] {
     for ring in 0..rings_per_side {
       // The rings crowd around the horizon, which is where a twilight sky has its light.
       out = (F64(ring) + 0.5) / F64(rings_per_side)
-      sine = horizon + (pole - horizon) * out * out
       share = (pole - horizon).abs() * out / F64(rings_per_side * rays_per_half_ring)
-
-      // The two halves of a ring mirror each other.
-      for turn in 0..rays_per_half_ring {
-        bearing = 180.0 * (F64(turn) + 0.5) / F64(rays_per_half_ring)
-        ray = Ray { origin, direction: planet.direction(sine.asin().to_degrees(), bearing) }
-        seen = bounce(ray, sun, haze, absorption) * share
-        around += seen
-        above += seen * (4.0 * max(sine, 0.0))  // That weight averages 1 over the sphere.
+      for ray in half_ring(height, horizon + (pole - horizon) * out * out) {
+        total += bounce(ray, sun, haze, absorption) * share
       }
     }
   }
 
-  all_around = around.of_sunlight / (1.0 - around.of_even_light)
-  Survey { all_around, from_above: above.of_sunlight + above.of_even_light * all_around }
+  total.of_sunlight / (1.0 - total.of_even_light)
+}
+
+// Late in the dusk, the sky overhead shines by the skylight of high air, which is far bluer than
+// the skylight down here. So this reads the finished table all the way up.
+fn light_above(
+  height: F64,
+  sun: Direction,
+  haze: Haze,
+  absorption: Absorption,
+  around_roots: Grid,
+) -> Spectrum {
+  var total = Spectrum.flat(0.0)
+  for ring in 0..rings_overhead {
+    // Spaced like this, each ring gives a level surface the same share of an even sky.
+    for ray in half_ring(height, ((F64(ring) + 0.5) / F64(rings_overhead)).sqrt()) {
+      var gathering = Gathering.new(), near = 0.0
+      for far in Span { near, far: ray.distance_to_space() }.step_ends(steps_per_ray) {
+        point = ray.at((near + far) / 2.0)
+        air = Air.at(planet.height_of(point), haze)
+        sunlight = absorption.sunlight_at(point, sun) else Spectrum.flat(0.0)
+        glow = air.scattering(even_phases) * sunlight
+          + air.even_scattering() * look_up(around_roots, point, sun)
+        gathering.add_air(glow, air.extinction, far - near)
+        near = far
+      }
+
+      total += gathering.light
+    }
+  }
+
+  total / F64(rings_overhead * rays_per_half_ring)
+}
+
+// Rays whose elevation has this sine. The sun is straight ahead, so the other half would mirror
+// them.
+fn half_ring(height: F64, sine: F64) -> List<Ray> {
+  List.filled_by(rays_per_half_ring, turn => {
+    bearing = 180.0 * (F64(turn) + 0.5) / F64(rays_per_half_ring)
+    Ray {
+      origin: planet.overhead(height),
+      direction: planet.direction(sine.asin().to_degrees(), bearing),
+    }
+  })
 }
 
 // What one bounce sends back along a ray, from the sun, and from a light of 1 on all sides.
 type Bounce { of_sunlight: Spectrum, of_even_light: Spectrum }
 
 Bounce is vector
-
-const no_bounce = Bounce { of_sunlight: Spectrum.flat(0.0), of_even_light: Spectrum.flat(0.0) }
 
 fn bounce(ray: Ray, sun: Direction, haze: Haze, absorption: Absorption) -> Bounce {
   ground = ray.distance_to_ground()

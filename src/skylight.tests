@@ -14,14 +14,16 @@ test "the table is within 15% of working each point out by itself" {
   for height in [2.0, 900.0, 7_000.0, 30_000.0] {
     for sun_angle in [90.0, 33.0, 4.0, 0.0, -2.5, -6.0] {
       sun = planet.direction(sun_angle, 0.0)
-      expected = survey(height, sun, 2.0, absorption)
-      expect is_close(skylight.all_around(planet.overhead(height), sun), expected.all_around)
-      expect is_close(skylight.from_above(planet.overhead(height), sun), expected.from_above)
+      around = light_around(height, sun, 2.0, absorption)
+      above = light_above(height, sun, 2.0, absorption, skylight.around_roots)
+      expect is_close(skylight.all_around(planet.overhead(height), sun), around)
+      expect is_close(skylight.from_above(planet.overhead(height), sun), above)
     }
   }
 }
 
 test "skylight fades as the sun sinks, is blue at dusk, and is gone at midnight" {
+  set_time_limit(120s)
   haze = each(0.0, 2.0, 100.0)
   skylight = Skylight.new(haze, Absorption.new(haze))
   for sun_angle in -14..20 {
@@ -29,7 +31,12 @@ test "skylight fades as the sun sinks, is blue at dusk, and is gone at midnight"
     expect 0.0 < dimmer < luminance(skylight.on_ground(F64(sun_angle + 1)))
   }
 
-  if haze < 100.0 { expect skylight.on_ground(-4.0).dominant_axis() == 2 }
+  if haze < 100.0 {
+    for sun_angle in -14..0 {
+      expect skylight.on_ground(F64(sun_angle)).dominant_axis() == 2
+    }
+  }
+
   expect skylight.on_ground(-90.0) == Rgb.zero()
 }
 
