@@ -124,6 +124,9 @@ test "too little sky for any one chart stops the whole series" with scenarios {
       "with the sun at 13, the chart's column has 11 rows of sky, and --colors needs 12",
     )
     expect_refusal("--sun 5 --top -2", "has 0 rows of sky")
+
+    // The sun's disc fills this view, and leaves the meter nothing to read.
+    expect_refusal("--sun 90 --span 1 --bottom 89.9 --top 90", "has 0 rows of sky")
   })
 }
 

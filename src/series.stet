@@ -88,10 +88,9 @@ fn expose(metered: [Shot], exposing: Exposing) -> List<Shot> {
   })
 }
 
-// Averages square roots, so that neither the glow around the sun nor a black ridge decides it. The
-// sun's own disc is left out.
+// Averages the light of the whole picture, apart from the sun's own disc, which would swamp it.
 fn meter(scene: Scene, view: View, sun: Direction) -> Exposure {
-  var total = 0.0, count = 0.0
+  var total = 0.0
   for row in 0..meter_rows {
     for column in 0..meter_columns {
       look = view.direction(
@@ -100,13 +99,11 @@ fn meter(scene: Scene, view: View, sun: Direction) -> Exposure {
       )
 
       if scene.surface_toward(look, sun) is :sun { continue }
-      total += spectrum.luminance(scene.light_from(look, sun).to_rgb()).sqrt()
-      count += 1.0
+      total += spectrum.luminance(scene.light_from(look, sun).to_rgb())
     }
   }
 
-  // A view is at least a degree wide, so the disc never fills it.
-  reading = (total / count).powi(2) + night_brightness
+  reading = total / F64(meter_columns * meter_rows) + night_brightness
   Exposure.of_stops((metered_brightness / reading).log2())
     else panic("a reading is within 100 stops")
 }
