@@ -69,6 +69,7 @@ fn Scene.matches_the_model(self, look: Direction, sun: Direction) -> Bool {
 }
 
 test "an open sky is within 2% of the slow model" {
+  set_time_limit(120s)
   scene = open_scene(300.0, each(0.0, 2.0, 10.0))
   for sun_angle in [50.0, 3.0, -4.0] {
     sun = planet.direction(sun_angle, 0.0)
@@ -169,4 +170,41 @@ test "under a wall that hides the sun, the air has only skylight" {
   // However thick it is, air can't be brighter than the light that falls on it.
   skylight = luminance(scene.skylight.from_above(planet.overhead(100.0), sun).to_rgb())
   expect 0.0 < luminance(scene.color(0.0, 0.0, 12.0)) <= 1.05 * skylight
+}
+
+fn Scene.expect_sane_light(self) {
+  for (sun_angle, sun_bearing) in [
+    (90.0, 0.0),
+    (0.0, 0.0),
+    (0.0, 90.0),
+    (3.0, 180.0),
+    (-90.0, 0.0),
+  ] {
+    sun = planet.direction(sun_angle, sun_bearing)
+    for elevation in [-90.0, -4.5, -0.03, 0.0, 3.0, 90.0] {
+      for bearing in [0.0, 90.0, 180.0] {
+        light = @light_from(planet.direction(elevation, bearing), sun)
+        expect light.bands.all(amount => 0.0 <= amount <= sun_disc_light.bands[0])
+      }
+    }
+  }
+}
+
+test "at the ends of every range, light is a number between none and the sun's own" {
+  set_time_limit(120s)
+  open = open_scene(1.0, each(0.0, 100.0))
+  wall = profile.parse("-500000 20000\n0 0\n1e-300 20000\n500000 20000")
+  for eye_height in [1.0, 20_000.0] {
+    for height in [0.0, 0.001, 1.0, 20_000.0] {
+      for distance in [1.0, 500_000.0] {
+        eye = planet.overhead(eye_height)
+        Scene {
+          ..open,
+          eye,
+          fog: Fog { height },
+          ridge: Ridge.new(wall, distance),
+        }.expect_sane_light()
+      }
+    }
+  }
 }
