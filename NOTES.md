@@ -16,5 +16,32 @@
 3. A chart has exactly the number of colors that I asked for.
 4. Each color on a chart is really in that picture's sky, at the height given, and is never taken
    from the ridge, the ground or the sun's disc.
-5. The tables are only a shortcut: the sky looks as it would if every ray were worked out in full.
+5. The table of absorption is only a shortcut: the sky looks as it would if every sunbeam were
+   followed through the air.
 6. If I make a mistake in the profile or an option, I'm told what it is, and nothing is written.
+
+## Other rules that a painter would notice
+- The ridge is an upright sheet, square across the view, with no slopes. A profile that ends above
+  the ground ends in a cliff. The planet's curve lowers a far ridge.
+- Shadows are cast from the sun's center, so their edges are sharp. The disc is drawn at its real
+  size, and a sketch with fewer than about three pixels to a degree may miss it.
+- Light isn't bent by the air, so the sun sets about half a degree sooner than a real one.
+- Fog is thickest on the ground and thins to nothing at its top. It covers the lowland on both sides
+  of the ridge. One under a millimeter high counts as none.
+- The ridge and the fog block direct sunlight, but don't dim the skylight that falls on things.
+- Even with no haze, a thin veil of high dust gives twilight its rose.
+- There are no stars, moon or airglow, so night is black, and `each` stops brightening at about the
+  level of a moonless sky.
+- Pictures are sRGB. They have less contrast and stronger color than the light itself, as a painting
+  would, and a fine dither that can move a chart's color by one level.
+- An exposure is rounded to a tenth of a stop.
+- A chart of two or more colors includes the highest and lowest sky in its column, and the others
+  crowd where the color changes fastest. A chart of one has the middle. In an even sky, such as a
+  black one, two heights may have the same color.
+- Sky that's seen through fog is still sky. Fog in front of the ridge or the ground isn't.
+- A run replaces files of the same names in its folder, and leaves the others. If a write fails, the
+  files before it stay.
+- The spec gives no ranges, so these are where the model stops making sense: heights up to 20 km, an
+  eye at least 1 m up, a ridge from 1 m to 500 km ahead and within 500 km to either side, haze up to
+  100, exposures within 100 stops of 0, and a picture of 1 to 360 degrees with at most 20,000 pixels
+  on a side.
