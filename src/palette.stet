@@ -18,6 +18,7 @@ pub fn choose(gradient: [Color], count: Int) -> List<Bool> {
   var chosen = List.filled(gradient.size, false)
   var gaps = List.filled(gradient.size, F64.infinity())
   for round in 0..count {
+    // Each round chooses a new color. That includes the second, since the far end is still free.
     invariant chosen.count(is_chosen => is_chosen) == round
     invariant if round <= 1 < count { not chosen[gradient.size - 1] }
 

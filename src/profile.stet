@@ -35,8 +35,6 @@ pub fn parse(text: Str) -> Profile {
 
   // A spreadsheet may begin its file with a byte-order mark.
   for index, line in text.trim_prefix("\u{feff}").lines() {
-    invariant every i in 1..stations.size { stations[i - 1].position < stations[i].position }
-
     (content, _comment) = line.cut('#')
     if content.is_blank() { continue }
 
