@@ -1,80 +1,57 @@
-import ./profile
+import ./fog { FogHeight }
+import ./model { Valley }
+import ./profile { Profile }
 import ./spectrum { Rgb, luminance }
 
-// Every ridge in these tests is 5 km ahead.
-fn ridge_of(text: Str) -> Ridge {
-  Ridge.new(profile.parse(text) catch _ { panic("the profile is valid") }, 5_000.0)
+fn profile_of(text: Str) -> Profile {
+  profile.parse(text) catch _ { panic("the profile is valid") }
 }
 
+// Every ridge in these tests is 5 km ahead.
+fn ridge_of(text: Str) -> Ridge { Ridge.new(profile_of(text), 5_000.0) }
+
 fn open_scene(eye_height: EyeHeight, haze: Haze) -> Scene {
-  Scene.new(eye_height, ridge_of("0 0\n1 0"), no_fog, haze)
+  Scene.new(eye_height, ridge_of(no_peaks), no_fog, haze)
 }
 
 const no_fog = Fog { height: 0.0 }
+const no_peaks = "0 0\n1 0"
 const two_peaks = "-6000 0\n-1000 1500\n0 800\n800 1300\n6000 0"
 
 fn Scene.color(self, elevation: F64, bearing: F64, sun_angle: F64) -> Rgb {
   @light_from(planet.direction(elevation, bearing), planet.direction(sun_angle, 0.0)).to_rgb()
 }
 
-// The slow model. It uses no table of absorption and no shadow's edges. It walks along
-// the line of sight in short steps, and from each one it walks to the sun. It
-// does share the table of skylight, which has tests of its own.
+// A scene, and the slow model of the same valley.
+type Pair { scene: Scene, valley: Valley }
 
-fn altitude(point: Point) -> F64 { point.length() - planet.radius }
-
-fn Scene.walked_extinction(self, point: Point) -> Spectrum {
-  Air.at(altitude(point), @haze).extinction + Spectrum.flat(@fog.scattering(point))
-}
-
-fn Scene.walked_sunlight(self, start: Point, sun: Direction) -> Spectrum {
-  if @ridge.shades(start, sun) { return Spectrum.flat(0.0) }
-  var depth = Spectrum.flat(0.0), point = start, step = 20.0
-  while altitude(point) < planet.air_height {
-    if altitude(point) < 0.0 { return Spectrum.flat(0.0) }
-    depth += @walked_extinction(point + sun * (step / 2.0)) * step
-    point += sun * step
-    step = min(step * 1.05, 5_000.0)
+fn Pair.of(crest: Str, eye_height: EyeHeight, fog_height: FogHeight, haze: Haze) -> Pair {
+  scene = Scene.new(eye_height, ridge_of(crest), Fog { height: fog_height }, haze)
+  valley = Valley {
+    profile: profile_of(crest),
+    distance: 5_000.0,
+    eye_height,
+    fog_height,
+    haze,
+    skylight: scene.skylight,
   }
 
-  depth.map(amount => (-amount).exp())
+  Pair { scene, valley }
 }
 
-fn Scene.walked_sky(self, look: Direction, sun: Direction) -> Spectrum {
-  phases = Phases.at(look.dot(sun))
-  var light = Spectrum.flat(0.0), depth = Spectrum.flat(0.0), walked = 0.0
-  while altitude(@eye + look * walked) < planet.air_height {
-    step = 10.0 + walked / 200.0
-    point = @eye + look * (walked + step / 2.0)
-    air = Air.at(altitude(point), @haze)
-    drops = Spectrum.flat(@fog.scattering(point))
-    glow = (air.scattering(phases) + drops * fog.phase(look.dot(sun))) * @walked_sunlight(
-      point, sun,
-    )
-      + (air.gas + air.haze) * @skylight.all_around(point, sun)
-      + drops * @skylight.from_above(point, sun)
-    thickness = @walked_extinction(point) * step
-    light += glow * (depth + thickness / 2.0).map(amount => (-amount).exp()) * step
-    depth += thickness
-    walked += step
-  }
-
-  light
-}
-
-fn Scene.matches_the_model(self, look: Direction, sun: Direction) -> Bool {
-  expected = @walked_sky(look, sun).to_rgb()
-  error = @light_from(look, sun).to_rgb() - expected
+fn Pair.agrees(self, look: Direction, sun: Direction) -> Bool {
+  expected = @valley.light_from(look, sun).to_rgb()
+  error = @scene.light_from(look, sun).to_rgb() - expected
   error.max_abs_component() <= 0.02 * expected.max_abs_component()
 }
 
 test "an open sky is within 2% of the slow model" {
   set_time_limit(120s)
-  scene = open_scene(300.0, each(0.0, 2.0, 10.0))
+  pair = Pair.of(no_peaks, 300.0, 0.0, each(0.0, 2.0, 10.0))
   for sun_angle in [50.0, 3.0, -4.0] {
     sun = planet.direction(sun_angle, 0.0)
     for (elevation, bearing) in [(1.0, 5.0), (8.0, -20.0), (35.0, 90.0), (12.0, 180.0)] {
-      expect scene.matches_the_model(planet.direction(elevation, bearing), sun)
+      expect pair.agrees(planet.direction(elevation, bearing), sun)
     }
   }
 }
@@ -114,11 +91,11 @@ test "a line of sight ends on the sun, the sky or the ground" {
 }
 
 test "a sky with the ridge's shadow across it is within 2% of the slow model" {
-  scene = Scene.new(300.0, ridge_of(two_peaks), no_fog, 5.0)
+  pair = Pair.of(two_peaks, 300.0, 0.0, 5.0)
   for sun_angle in [10.0, 3.0] {
     sun = planet.direction(sun_angle, -6.0)
     for (elevation, bearing) in [(14.5, -11.0), (8.0, 0.0), (30.0, 40.0), (2.0, 170.0)] {
-      expect scene.matches_the_model(planet.direction(elevation, bearing), sun)
+      expect pair.agrees(planet.direction(elevation, bearing), sun)
     }
   }
 }
@@ -141,12 +118,51 @@ test "the ridge's face glows red when the sun sets behind the painter" {
 }
 
 test "a sky seen through fog is within 2% of the slow model" {
-  scene = Scene.new(each(20.0, 500.0), ridge_of(two_peaks), Fog { height: 600.0 }, 1.0)
+  pair = Pair.of(two_peaks, each(20.0, 500.0), 600.0, 1.0)
   for sun_angle in [40.0, 9.0, -2.0] {
     sun = planet.direction(sun_angle, -6.0)
     for (elevation, bearing) in [(17.0, -11.0), (9.5, 0.0), (0.2, 60.0), (2.0, 170.0)] {
-      expect scene.matches_the_model(planet.direction(elevation, bearing), sun)
+      expect pair.agrees(planet.direction(elevation, bearing), sun)
     }
+  }
+}
+
+// Sweeps the view below the skyline, and returns what each line of sight ended on.
+fn Pair.expect_land_to_agree(self, sun: Direction) -> List<Surface> {
+  var surfaces = List<Surface>()
+  for elevation in [-14.0, -9.0, -6.5, -3.0, -1.0, 0.5] {
+    for bearing in [-30.0, -12.0, -2.0, 5.0, 17.0] {
+      look = planet.direction(elevation, bearing)
+      expect @agrees(look, sun)
+      surfaces.push(@scene.surface_toward(look, sun))
+    }
+  }
+
+  surfaces
+}
+
+test "the shadow in the fog and haze in front of the ridge is within 2% of the slow model" {
+  set_time_limit(120s)
+  (eye_height, fog_height, haze) =
+    each((700.0, 500.0, 1.0), (400.0, 650.0, 3.0), (700.0, 0.0, 10.0))
+  pair = Pair.of(two_peaks, eye_height, fog_height, haze)
+  for (sun_angle, sun_bearing) in [
+    (3.0, 0.0),
+    (7.0, -6.0),
+    (11.0, 0.0),
+    (16.0, -12.0),
+    (9.0, 50.0),
+  ] {
+    surfaces = pair.expect_land_to_agree(planet.direction(sun_angle, sun_bearing))
+    expect surfaces.all(surface => surface is :ridge | :ground)
+    expect surfaces.has(:ridge) and surfaces.has(:ground)
+  }
+}
+
+test "land that the sun shines on is within 2% of the slow model" {
+  pair = Pair.of(two_peaks, 700.0, 0.0, 0.5)
+  for (sun_angle, sun_bearing) in [(60.0, 20.0), (15.0, 140.0), (1.0, 180.0), (-0.9, 180.0)] {
+    _ = pair.expect_land_to_agree(planet.direction(sun_angle, sun_bearing))
   }
 }
 
