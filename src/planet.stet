@@ -77,15 +77,16 @@ pub fn shades(point: Point, sun: Direction) -> Bool {
 }
 
 // Returns the distances at which the ray's line crosses the cylinder that the planet's shadow is
-// half of. The ray can't pass into or out of that shadow anywhere else.
-pub fn shadow_edges(ray: Ray, sun: Direction) -> List<F64> {
+// half of, nearest first. The ray can't pass into or out of that shadow anywhere else. All that's
+// below `height` counts as part of the planet.
+pub fn shadow_edges(ray: Ray, sun: Direction, height: F64) -> List<F64> {
   // Seen from the sun, the cylinder is a circle.
   origin = ray.origin - sun * ray.origin.dot(sun)
   heading = ray.direction - sun * ray.direction.dot(sun)
   speed = heading.length()
   if speed == 0.0 { return [] }
 
-  inside = Ray { origin, direction: heading / speed }.span_below(0.0) else return []
+  inside = Ray { origin, direction: heading / speed }.span_below(height) else return []
   [inside.near / speed, inside.far / speed]
 }
 

@@ -41,7 +41,7 @@ test "along a ray, the shadow only begins or ends at one of its edges" (
   sun = direction(F64(sun_angle), 0.0)
   ray = Ray { origin: overhead(F64(height)), direction: direction(F64(elevation), F64(bearing)) }
   step = (ray.distance_to_ground() else ray.distance_to_space()) / 200.0
-  edges = shadow_edges(ray, sun)
+  edges = shadow_edges(ray, sun, 0.0)
   for i in 0..199 {
     near = F64(i) * step
     if shades(ray.at(near), sun) != shades(ray.at(near + step), sun) {

@@ -11,6 +11,7 @@ import ./spectrum { Spectrum }
 
 const air_steps = 48
 const fog_steps = 32
+const twilight_steps = 28
 
 const sun_radius = F64(0.267).to_radians()
 const sun_edge_cosine = sun_radius.cos()
@@ -89,12 +90,21 @@ fn Scene.follow(self, ray: Ray, sun: Direction) -> (Surface, F64) {
 // That gives a shadow its true shape, with no bands or grain, however long the steps are.
 fn Scene.step_ends(self, ray: Ray, distance: F64, sun: Direction) -> List<F64> {
   var ends = Span { near: 0.0, far: distance }.step_ends(air_steps)
+
+  // After sunset, most light comes from just beyond the shadow of the planet and its fog. If that's
+  // far off, where the steps have grown long, they start small again there.
+  fog_edges = planet.shadow_edges(ray, sun, @fog.height)
+  if fog_edges.last() is some(lit_from) and distance / 10.0 < lit_from < distance {
+    ends.retain(end => end < lit_from)
+    ends.append(Span { near: lit_from, far: distance }.step_ends(twilight_steps))
+  }
+
   if @fog.span(ray) is some(foggy) and foggy.near < distance {
     if foggy.near > 0.0 { ends.push(foggy.near) }
     ends.append(Span { near: foggy.near, far: min(foggy.far, distance) }.step_ends(fog_steps))
   }
 
-  for edge in planet.shadow_edges(ray, sun) + @ridge.shadow_edges(ray, sun) {
+  for edge in planet.shadow_edges(ray, sun, 0.0) + fog_edges + @ridge.shadow_edges(ray, sun) {
     if 0.0 < edge < distance { ends.push(edge) }
   }
 

@@ -39,10 +39,13 @@ fn Pair.of(crest: Str, eye_height: EyeHeight, fog_height: FogHeight, haze: Haze)
   Pair { scene, valley }
 }
 
+// A thousandth of a moonless sky. Fainter light may be off by as much as light that's this bright.
+const faintest = 1e-11
+
 fn Pair.agrees(self, look: Direction, sun: Direction) -> Bool {
   expected = @valley.light_from(look, sun).to_rgb()
   error = @scene.light_from(look, sun).to_rgb() - expected
-  error.max_abs_component() <= 0.02 * expected.max_abs_component()
+  error.max_abs_component() <= 0.02 * max(expected.max_abs_component(), faintest)
 }
 
 test "an open sky is within 2% of the slow model" {
@@ -54,6 +57,33 @@ test "an open sky is within 2% of the slow model" {
       expect pair.agrees(planet.direction(elevation, bearing), sun)
     }
   }
+}
+
+test "twilight is within 2% of the slow model, all the way down to night" {
+  set_time_limit(120s)
+  (eye_height, fog_height, haze) = each((2.0, 0.0, 0.0), (900.0, 650.0, 1.5), (3_000.0, 30.0, 10.0))
+  pair = Pair.of(two_peaks, eye_height, fog_height, haze)
+  for sun_angle in [-6.0, -8.0, -10.0, -12.0, -14.0, -16.0, -18.0, -20.0, -30.0] {
+    sun = planet.direction(sun_angle, 60.0)
+    for elevation in [-5.0, 0.5, 2.0, 3.5, 6.0, 11.0, 25.0, 80.0] {
+      for bearing in [60.0, 5.0, -120.0] {
+        expect pair.agrees(planet.direction(elevation, bearing), sun)
+      }
+    }
+  }
+}
+
+// Ordinary steps were 9% off here, since one of them covered all the air that's still in the sun.
+test "the last sliver of sunlit air is within 2% of the slow model" {
+  pair = Pair.of(no_peaks, 3_000.0, 30.0, 0.0)
+  expect pair.agrees(planet.direction(-1.25, 14.68), planet.direction(-19.66, -8.29))
+}
+
+// After sunset the sunbeams skim the fog, which casts a shadow nearly as sharp as the planet's.
+test "the shadow of a deep fog on the sky is within 2% of the slow model" {
+  pair = Pair.of(no_peaks, 3_000.0, 2_000.0, 0.0)
+  expect pair.agrees(planet.direction(3.4, -31.65), planet.direction(-6.84, -3.25))
+  expect pair.agrees(planet.direction(-0.78, -11.84), planet.direction(-10.12, 4.36))
 }
 
 test "a clear day is blue, and pales toward the horizon" {
