@@ -12,18 +12,20 @@ const steps_to_space = 64
 
 // Across the grid, the sun climbs from the point's own horizon to overhead. Both sides go by a
 // square root, which crowds the entries near the horizon and the ground, where light changes
-// fastest.
-pub type Absorption { grid: Grid }
+// fastest. In thick haze it can still halve from one entry to the next, so they hold fourth roots,
+// which blend more truly.
+pub type Absorption { roots: Grid }
 
 pub fn Absorption.new(haze: Haze) -> Absorption {
-  grid = Grid.of(sun_angles, heights, (across, up) => {
+  roots = Grid.of(sun_angles, heights, (across, up) => {
     height = up * up * planet.air_height
     horizon = planet.horizon_sine(height)
     sine = horizon + (1.0 - horizon) * across * across
-    left_after(Ray { origin: planet.overhead(height), direction: planet.rising_by(sine) }, haze)
+    ray = Ray { origin: planet.overhead(height), direction: planet.rising_by(sine) }
+    left_after(ray, haze).fourth_root()
   })
 
-  Absorption { grid }
+  Absorption { roots }
 }
 
 // Returns none in the planet's shadow.
@@ -34,7 +36,7 @@ pub fn Absorption.sunlight_at(self, point: Point, sun: Direction) -> Spectrum? {
   height = planet.height_of(point)
   horizon = planet.horizon_sine(height)
   above_horizon = max(planet.sine_of_elevation(point, sun) - horizon, 0.0) / (1.0 - horizon)
-  @grid.at(above_horizon.sqrt(), (height / planet.air_height).sqrt())
+  @roots.at(above_horizon.sqrt(), (height / planet.air_height).sqrt()).fourth_power()
 }
 
 // The share of light that survives the whole way between space and the ray's origin.

@@ -10,7 +10,7 @@ fn walked_sunlight(start: Point, sun: Direction, haze: Haze) -> Spectrum {
 }
 
 test "the table is within 0.2% of full sunlight of a walk toward the sun" {
-  haze = each(0.0, 1.0, 10.0)
+  haze = each(0.0, 1.0, 10.0, 100.0)
   absorption = Absorption.new(haze)
   for height in [1.0, 130.0, 2_500.0, 11_000.0, 37_000.0, 90_000.0] {
     // The point is away from the painter, so that its horizontal isn't hers.

@@ -13,6 +13,11 @@ const air_steps = 48
 const fog_steps = 32
 const twilight_steps = 28
 
+// In thick haze, the light changes within a few ordinary steps of the eye. So the nearest air gets
+// more of them, in proportion to the haze.
+const steps_per_haze = 0.6
+const haze_reach = 30_000.0
+
 const sun_radius = F64(0.267).to_radians()
 const sun_edge_cosine = sun_radius.cos()
 const sun_disc_light = Spectrum.flat(1.0 / (pi * sun_radius * sun_radius))
@@ -99,6 +104,8 @@ fn Scene.step_ends(self, ray: Ray, distance: F64, sun: Direction) -> List<F64> {
     ends.append(Span { near: lit_from, far: distance }.step_ends(twilight_steps))
   }
 
+  haze_steps = (steps_per_haze * @haze).to_int() else panic("haze is a number")
+  ends.append(Span { near: 0.0, far: min(haze_reach, distance) }.step_ends(haze_steps))
   if @fog.span(ray) is some(foggy) and foggy.near < distance {
     if foggy.near > 0.0 { ends.push(foggy.near) }
     ends.append(Span { near: foggy.near, far: min(foggy.far, distance) }.step_ends(fog_steps))

@@ -86,6 +86,20 @@ test "the shadow of a deep fog on the sky is within 2% of the slow model" {
   expect pair.agrees(planet.direction(-0.78, -11.84), planet.direction(-10.12, 4.36))
 }
 
+test "the thickest haze is within 2% of the slow model, from inside it and from above" {
+  set_time_limit(120s)
+  (eye_height, haze) = each((1.0, 30.0), (1.0, 100.0), (900.0, 100.0), (3_000.0, 100.0))
+  pair = Pair.of(no_peaks, eye_height, 0.0, haze)
+  for sun_angle in [45.0, 11.0, 3.0, -4.0, -8.0, -12.0] {
+    sun = planet.direction(sun_angle, 0.0)
+    for elevation in [-7.3, -2.0, 0.5, 4.0, 7.0, 11.0, 30.0] {
+      for bearing in [8.0, 150.0] {
+        expect pair.agrees(planet.direction(elevation, bearing), sun)
+      }
+    }
+  }
+}
+
 test "a clear day is blue, and pales toward the horizon" {
   scene = open_scene(2.0, 1.0)
   high = scene.color(60.0, 120.0, 40.0)

@@ -47,16 +47,14 @@ fn tabulate(light_at: pure fn(F64, Direction) -> Spectrum) -> Grid {
 
     // The lowest row is a meter up, so that its rays have somewhere to go.
     height = max(up * up * planet.air_height, 1.0)
-    light_at(height, sun).map(amount => amount.sqrt().sqrt())
+    light_at(height, sun).fourth_root()
   })
 }
 
 fn look_up(roots: Grid, point: Point, sun: Direction) -> Spectrum {
   sine = planet.sine_of_elevation(point, sun)
   across = (sine.abs().sqrt().copysign(sine) + 1.0) / 2.0
-  root = roots.at(across, (planet.height_of(point) / planet.air_height).sqrt())
-  square = root * root
-  square * square
+  roots.at(across, (planet.height_of(point) / planet.air_height).sqrt()).fourth_power()
 }
 
 fn light_around(height: F64, sun: Direction, haze: Haze, absorption: Absorption) -> Spectrum {

@@ -41,6 +41,13 @@ pub fn Spectrum.over(self, other: Spectrum) -> Spectrum {
   Spectrum { bands }
 }
 
+pub fn Spectrum.fourth_root(self) -> Spectrum { @map(amount => amount.sqrt().sqrt()) }
+
+pub fn Spectrum.fourth_power(self) -> Spectrum {
+  square = self * self
+  square * square
+}
+
 // Uses sRGB's primaries, balanced so that sunlight in space is white.
 pub fn Spectrum.to_rgb(self) -> Rgb {
   var color = Rgb.zero()
