@@ -41,6 +41,14 @@ pub fn Fog.clearness_toward(self, point: Point, sun: Direction) -> F64 {
   (-samples * (far - near) / 6.0).exp()
 }
 
+// A sunbeam that skims the fog and dips to this height keeps only a twentieth of its light. So the
+// fog's shadow goes from none to nearly full between its top and here.
+pub fn Fog.opaque_height(self) -> F64 {
+  // A beam that dips d meters is in the fog for 2 * sqrt(2 * radius * d), at an average of 2d/3.
+  per_dip = 4.0 / 3.0 * scattering_at_ground * (2.0 * planet.radius).sqrt()
+  max(@height - (F64(20.0).ln() * @height / per_dip).pow(2.0 / 3.0), 0.0)
+}
+
 // Most light goes onward, which makes the shafts around a low sun. The rest spreads evenly, and
 // stands for light that has bounced between many drops.
 pub fn phase(cosine: F64) -> F64 {

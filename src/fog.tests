@@ -30,3 +30,9 @@ test "the light that gets through matches a walk toward the sun" (top: Meters, h
     expect fog.clearness_toward(ray.origin, ray.direction).is_near((-depth).exp(), 1e-3)
   }
 }
+
+test "a sunbeam that dips to the opaque height keeps a twentieth of its light" {
+  fog = Fog { height: each(30.0, 650.0, 20_000.0) }
+  one_side = fog.clearness_toward(planet.overhead(fog.opaque_height()), planet.direction(0.0, 0.0))
+  expect (one_side * one_side).is_near(0.05, 1e-3)
+}

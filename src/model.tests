@@ -45,14 +45,21 @@ fn Valley.crest_z(self, station: profile.Station) -> F64 {
   ((planet.radius + station.height).powi(2) - station.position.powi(2) - @distance.powi(2)).sqrt()
 }
 
-fn Valley.is_land_between(self, start: Point, end: Point) -> Bool {
+fn lowest_altitude(start: Point, end: Point) -> F64 {
   along = end - start
-  lowest = start.mix(end, (-start.dot(along) / along.length_squared()).clamp(0.0, 1.0))
-  altitude(lowest) < 0.0 or @is_ridge_between(start, end)
+  altitude(start.mix(end, (-start.dot(along) / along.length_squared()).clamp(0.0, 1.0)))
+}
+
+fn Valley.is_land_between(self, start: Point, end: Point) -> Bool {
+  lowest_altitude(start, end) < 0.0 or @is_ridge_between(start, end)
 }
 
 fn Valley.is_shaded(self, point: Point, sun: Direction) -> Bool {
   @is_land_between(point, point + sun * planet.radius)
+}
+
+fn Valley.is_sun_in_fog(self, point: Point, sun: Direction) -> Bool {
+  lowest_altitude(point, point + sun * planet.radius) < @fog_height
 }
 
 // The walk creeps up to the land, the top of the air and any change between light and shade.
@@ -60,6 +67,7 @@ fn Valley.is_edge_between(self, start: Point, end: Point, sun: Direction) -> Boo
   @is_land_between(start, end)
     or altitude(end) >= planet.air_height
     or @is_shaded(start, sun) != @is_shaded(end, sun)
+    or @is_sun_in_fog(start, sun) != @is_sun_in_fog(end, sun)
 }
 
 fn Valley.drops(self, point: Point) -> F64 {

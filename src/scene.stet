@@ -111,7 +111,9 @@ fn Scene.step_ends(self, ray: Ray, distance: F64, sun: Direction) -> List<F64> {
     ends.append(Span { near: foggy.near, far: min(foggy.far, distance) }.step_ends(fog_steps))
   }
 
-  for edge in planet.shadow_edges(ray, sun, 0.0) + fog_edges + @ridge.shadow_edges(ray, sun) {
+  // The rim of the fog's shadow is soft, and gets a step of its own.
+  rim_edges = fog_edges + planet.shadow_edges(ray, sun, @fog.opaque_height())
+  for edge in planet.shadow_edges(ray, sun, 0.0) + @ridge.shadow_edges(ray, sun) + rim_edges {
     if 0.0 < edge < distance { ends.push(edge) }
   }
 

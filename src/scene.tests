@@ -1,13 +1,15 @@
+import random { Rng }
 import ./fog { FogHeight }
 import ./model { Valley }
 import ./profile { Profile }
+import ./ridge { Distance }
 import ./spectrum { Rgb, luminance }
 
 fn profile_of(text: Str) -> Profile {
   profile.parse(text) catch _ { panic("the profile is valid") }
 }
 
-// Every ridge in these tests is 5 km ahead.
+// A ridge is 5 km ahead, unless a test says otherwise.
 fn ridge_of(text: Str) -> Ridge { Ridge.new(profile_of(text), 5_000.0) }
 
 fn open_scene(eye_height: EyeHeight, haze: Haze) -> Scene {
@@ -25,11 +27,18 @@ fn Scene.color(self, elevation: F64, bearing: F64, sun_angle: F64) -> Rgb {
 // A scene, and the slow model of the same valley.
 type Pair { scene: Scene, valley: Valley }
 
-fn Pair.of(crest: Str, eye_height: EyeHeight, fog_height: FogHeight, haze: Haze) -> Pair {
-  scene = Scene.new(eye_height, ridge_of(crest), Fog { height: fog_height }, haze)
+fn Pair.of(
+  crest: Str,
+  eye_height: EyeHeight,
+  fog_height: FogHeight,
+  haze: Haze,
+  distance: Distance = 5_000.0,
+) -> Pair {
+  scene =
+    Scene.new(eye_height, Ridge.new(profile_of(crest), distance), Fog { height: fog_height }, haze)
   valley = Valley {
     profile: profile_of(crest),
-    distance: 5_000.0,
+    distance,
     eye_height,
     fog_height,
     haze,
@@ -84,6 +93,13 @@ test "the shadow of a deep fog on the sky is within 2% of the slow model" {
   pair = Pair.of(no_peaks, 3_000.0, 2_000.0, 0.0)
   expect pair.agrees(planet.direction(3.4, -31.65), planet.direction(-6.84, -3.25))
   expect pair.agrees(planet.direction(-0.78, -11.84), planet.direction(-10.12, 4.36))
+
+  above = Pair.of(no_peaks, 20_000.0, 5_000.0, 0.0)
+  expect above.agrees(planet.direction(-2.81, 21.37), planet.direction(-10.33, 4.52))
+
+  // Leaving out the light in the shadow's soft rim made this one 2% too dark.
+  skimming = Pair.of(no_peaks, 11_191.87, 10_999.53, 15.87)
+  expect skimming.agrees(planet.direction(-0.5756, 7.6), planet.direction(-5.9758, 28.578))
 }
 
 test "the thickest haze is within 2% of the slow model, from inside it and from above" {
@@ -97,6 +113,35 @@ test "the thickest haze is within 2% of the slow model, from inside it and from 
         expect pair.agrees(planet.direction(elevation, bearing), sun)
       }
     }
+  }
+}
+
+// Draws a valley from the whole range of every option, with most of them near the usual.
+fn Pair.drawn(edit rng: Rng) -> Pair {
+  crest = List.filled_by(5, i => "{2_500 * i - 5_000} {rng.below(2_500)}").join("\n")
+  eye_height = F64(20_000.0).pow(rng.float())
+  fog_height = if rng.below(4) == 0 { 0.0 } else { F64(20_000.0).pow(rng.float().sqrt()) }
+  haze = 100.0 * rng.float().powi(3)
+  Pair.of(crest, eye_height, fog_height, haze, F64(500_000.0).pow(rng.float().sqrt()))
+}
+
+// Most are near the horizon and ahead, as the sun and the picture usually are.
+fn drawn_direction(edit rng: Rng, lowest: F64) -> Direction {
+  if rng.below(4) == 0 {
+    return planet.direction(180.0 * rng.float() - 90.0, 360.0 * rng.float())
+  }
+
+  planet.direction(lowest + 36.0 * rng.float(), 60.0 * rng.float() - 30.0)
+}
+
+test "lines of sight drawn at random, in valleys drawn at random, are within 2% of the slow model" {
+  set_time_limit(120s)
+  var rng = random.new(u64(each(0..20)))
+  pair = Pair.drawn(edit rng)
+  for _ in 0..50 {
+    sun = drawn_direction(edit rng, -20.0)
+    look = drawn_direction(edit rng, -10.0)
+    if pair.scene.surface_toward(look, sun) is not :sun { expect pair.agrees(look, sun) }
   }
 }
 
