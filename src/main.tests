@@ -1,10 +1,19 @@
 // These tests run the real main on a simulated machine.
 import codec
+import vectors { vec3 }
 import server/scenarios { CommandResult, read_file, read_file_bytes, run_command, write_file }
+import ./absorption { Absorption }
+import ./air { Haze }
+import ./film { Exposure }
+import ./model { Valley }
+import ./planet { Direction }
+import ./skylight { Skylight }
+import ./spectrum { Rgb }
+
+const crest = "-9000 0\n-1500 1800\n0 1100\n1600 1600\n9000 0\n"
 
 fn with_tool(scene: fn()) {
-  ridge = "-9000 0\n-1500 1800\n0 1100\n1600 1600\n9000 0\n"
-  scenarios.run(main, autostart: false, files: [("ridge", ridge)], scene)
+  scenarios.run(main, autostart: false, files: [("ridge", crest)], scene)
 }
 
 // Renders pictures of 40 by 18 pixels into out/.
@@ -33,6 +42,92 @@ test "writes a panorama for each angle, with sky above and land below" with scen
     expect day[2] > day[1] > day[0]
     expect day[day.size - 1] < day[2]
     expect pixels_of("02-sun-1.5")[2] < day[2]
+  })
+}
+
+fn valley_of(haze: Haze, fog_height: F64, distance: F64, eye_height: F64) -> Valley {
+  Valley {
+    profile: profile.parse(crest) catch _ { panic("the profile is valid") },
+    distance,
+    eye_height,
+    fog_height,
+    haze,
+    skylight: Skylight.new(haze, Absorption.new(haze)),
+  }
+}
+
+// What a picture of 40 by 18 pixels should show, by the slow model.
+type Expected { valley: Valley, sun: Direction, exposure: Exposure, span: F64, top: F64 }
+
+// The red, green and blue from 0 to 255, at a place that's given in pixels from the top left.
+fn Expected.levels_at(self, x: F64, y: F64) -> Rgb {
+  look = planet.direction(@top - @span * y / 40.0, @span * (x / 40.0 - 0.5))
+  @exposure.develop(@valley.light_from(look, @sun).to_rgb()) * 255.0
+}
+
+fn Expected.average_over(self, column: Int, row: Int) -> Rgb {
+  var total = Rgb.zero()
+  for down in [0.125, 0.375, 0.625, 0.875] {
+    for across in [0.125, 0.375, 0.625, 0.875] {
+      total += @levels_at(F64(column) + across, F64(row) + down)
+    }
+  }
+
+  total / 16.0
+}
+
+// Looks at every third column. The dither and the model's 2% can each move a color by a level.
+fn Expected.expect_in(self, name: Str) {
+  pixels = pixels_of(name)
+  var on_outlines = 0
+  for row in 0..18 {
+    for column in 0..40 by 3 {
+      pixel = pixels[3 * (40 * row + column)..]
+      found = vec3(F64(pixel[0]), F64(pixel[1]), F64(pixel[2]))
+      if (found - @levels_at(F64(column) + 0.5, F64(row) + 0.5)).max_abs_component() > 2.0 {
+        expect (found - @average_over(column, row)).max_abs_component() <= 2.0
+        on_outlines += 1
+      }
+    }
+  }
+
+  // The skyline and the ridge's foot each cross a column once, and are drawn smooth.
+  expect 0 < on_outlines <= 2 * 14
+}
+
+test "every option reaches the picture" with scenarios {
+  set_time_limit(120s)
+  with_tool(() => {
+    outcome = skies(
+      "--sun 12,-3 --sun-bearing -17 --haze 5 --fog 250 --distance 6000 --eye 450 "
+        + "--span 60 --top 20 --bottom -7 --exposure 4.5 --colors 2"
+    )
+    expect outcome.exit_code == 0
+
+    valley = valley_of(5.0, 250.0, 6_000.0, 450.0)
+    for (name, sun_angle) in [("01-sun+12", 12.0), ("02-sun-3", -3.0)] {
+      sun = planet.direction(sun_angle, -17.0)
+      Expected { valley, sun, exposure: Exposure { tenths: 45 }, span: 60.0, top: 20.0 }.expect_in(
+        name
+      )
+    }
+  })
+}
+
+test "an option that's left out has the default that the README gives" with scenarios {
+  set_time_limit(120s)
+  with_tool(() => {
+    outcome = skies("--sun 0.5")
+    stops = outcome.stdout.lines()[0].cut_text("exposure ").1?.to_float() else panic("no exposure")
+    Expected {
+      valley: valley_of(1.5, 650.0, 10_000.0, 900.0),
+      sun: planet.direction(0.5, 0.0),
+      exposure: Exposure.of_stops(stops) else panic("it's in range"),
+      span: 80.0,
+      top: 26.0,
+    }.expect_in("01-sun+0.5")
+
+    expect skies("--sun 0.5 --colors 7 --chart-at 20") == outcome
   })
 }
 
