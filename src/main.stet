@@ -7,6 +7,7 @@ import ./chart { Chart }
 import ./fog { Fog }
 import ./options { Options }
 import ./panorama
+import ./planet
 import ./profile { Profile }
 import ./ridge { Ridge }
 import ./scene { Scene }
@@ -21,6 +22,17 @@ fn read_profile(path: Path) -> Profile {
   profile.parse(text) catch e { fail Mistake { message: "{path}: {e}" } }
 }
 
+spec fn is_scene_of(options: Options, scene: Scene) -> Bool {
+  any read_profile(_) returned crest {
+    scene.is_made_of(options.eye, Ridge.new(crest, options.distance), options.fog, options.haze)
+  }
+}
+
+spec fn is_view_of(options: Options, view: View) -> Bool {
+  View.of(options.width, options.span, options.bottom, options.top) is some(asked)
+    and identical(view, asked)
+}
+
 fn run(options: Options) {
   // Every picture of a series is rendered with the same exposure, unless the painter asks
   // otherwise.
@@ -29,7 +41,20 @@ fn run(options: Options) {
       or every panorama.render(_, _, _, earlier) returned _ { earlier == exposure }
   }
 
-  claim before Chart.of(_, _, _, _, count) { count == options.colors }
+  claim before panorama.render(_, _, _, exposure) {
+    if options.exposure is :fixed(asked) { exposure == asked }
+  }
+
+  // Each picture is of the scene, the view and one of the suns that the painter asked for.
+  claim before panorama.render(scene, view, sun, _) {
+    is_scene_of(options, scene) and is_view_of(options, view) and any angle in options.sun.angles {
+      identical(sun, planet.direction(angle, options.sun_bearing))
+    }
+  }
+
+  claim before Chart.of(_, _, picture, column, count) {
+    count == options.colors and column == picture.view.column_at(options.chart_at)
+  }
 
   view = View.of(options.width, options.span, options.bottom, options.top) else fail Mistake {
     message: "--width, --span, --top and --bottom have to give a picture of 1 to 20000 rows",

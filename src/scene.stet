@@ -34,8 +34,26 @@ pub type Scene {
   absorption: Absorption,
   skylight: Skylight,
 }
+  // The tables were worked out for this haze.
+  claim identical(@absorption, Absorption.new(@haze))
+  claim identical(@skylight, Skylight.new(@haze, @absorption))
+
+pub spec fn Scene.is_made_of(
+  self,
+  eye_height: F64,
+  ridge: Ridge,
+  fog_height: F64,
+  haze: F64,
+) -> Bool {
+  identical(@eye, planet.overhead(eye_height))
+    and identical(@ridge, ridge)
+    and identical(@fog.height, fog_height)
+    and identical(@haze, haze)
+}
 
 pub fn Scene.new(eye_height: EyeHeight, take ridge: Ridge, fog: Fog, haze: Haze) -> Scene {
+  claim result.is_made_of(eye_height, old ridge, fog.height, haze)
+
   absorption = Absorption.new(haze)
   skylight = Skylight.new(haze, absorption)
   Scene { eye: planet.overhead(eye_height), ridge, fog, haze, absorption, skylight }

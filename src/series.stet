@@ -46,6 +46,11 @@ pub fn plan(
   exposing: Exposing,
 ) -> List<Shot> {
   claim result.size == sun_angles.size
+  claim every i, shot in result {
+    identical(shot.sun_angle, sun_angles[i])
+      and identical(shot.sun, planet.direction(sun_angles[i], bearing))
+  }
+
   claim if exposing is not :one_by_one {
     every shot in result { shot.exposure == result[0].exposure }
   }
