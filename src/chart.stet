@@ -25,6 +25,11 @@ pub fn sky_rows(scene: Scene, view: View, sun: Direction, column: Int) -> List<I
     0 <= row < view.height and panorama.surface_filling(scene, view, sun, column, row) is some(:sky)
   }
 
+  // No sky is overlooked, so a run isn't refused when there's enough.
+  claim every row in 0..view.height {
+    if panorama.surface_filling(scene, view, sun, column, row) is some(:sky) { result.has(row) }
+  }
+
   claim every i in 1..result.size { result[i - 1] < result[i] }
 
   var rows = List<Int>()
@@ -35,7 +40,6 @@ pub fn sky_rows(scene: Scene, view: View, sun: Direction, column: Int) -> List<I
   rows
 }
 
-// `picture` is what was rendered of this scene for this shot.
 pub fn Chart.of(
   scene: Scene,
   shot: Shot,
@@ -45,13 +49,23 @@ pub fn Chart.of(
 ) -> Chart {
   require 0 <= column < picture.view.width
   require count <= sky_rows(scene, picture.view, shot.sun, column).size
+  proved require picture.shows(scene, shot.sun, shot.exposure)
 
   claim result.swatches.size == count
-  claim result.column == column and identical(result.view, picture.view)
+  claim result.column == column
+    and identical(result.view, picture.view)
+    and identical(result.shot, shot)
   claim every swatch in result.swatches {
     0 <= swatch.row < picture.view.height
       and swatch.color == picture.pixels[swatch.row * picture.view.width + column]
       and panorama.surface_filling(scene, picture.view, shot.sun, column, swatch.row) is some(:sky)
+  }
+
+  // Each color is that of this scene's sky, with the sun and the exposure in the chart's title.
+  claim every swatch in result.swatches {
+    panorama.is_color_of_sky(
+      swatch.color, scene, picture.view, shot.sun, shot.exposure, column, swatch.row,
+    )
   }
 
   // No height is used twice to make up the number.
@@ -68,6 +82,17 @@ pub fn Chart.of(
     invariant every i in 1..swatches.size { swatches[i - 1].row < swatches[i].row }
     invariant if swatches.size > 0 { at > 0 and swatches[swatches.size - 1].row <= rows[at - 1] }
 
+    prove gradient[at]
+      == panorama.pixel_color(scene, picture.view, shot.sun, shot.exposure, column, row)
+    prove panorama.is_color_of_sky(
+      gradient[at],
+      scene,
+      picture.view,
+      shot.sun,
+      shot.exposure,
+      column,
+      row,
+    )
     if chosen[at] { swatches.push(Swatch { row, color: gradient[at] }) }
   }
 
