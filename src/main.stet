@@ -45,16 +45,37 @@ fn run(options: Options) {
     if options.exposure is :fixed(asked) { exposure == asked }
   }
 
-  // Each picture is of the scene, the view and one of the suns that the painter asked for.
+  // Each picture is of the scene and the view that the painter asked for, and the next of her suns.
   claim before panorama.render(scene, view, sun, _) {
-    is_scene_of(options, scene) and is_view_of(options, view) and any angle in options.sun.angles {
-      identical(sun, planet.direction(angle, options.sun_bearing))
-    }
+    is_scene_of(options, scene)
+      and is_view_of(options, view)
+      and options.sun.angles.get(panorama.render.calls.size) is some(angle)
+      and identical(sun, planet.direction(angle, options.sun_bearing))
   }
 
-  claim before Chart.of(_, _, picture, column, count) {
-    count == options.colors and column == picture.view.column_at(options.chart_at)
+  // Each chart is of that scene too, and is titled with the angle of its own sun.
+  claim before Chart.of(scene, shot, picture, column, count) {
+    count == options.colors
+      and column == picture.view.column_at(options.chart_at)
+      and is_scene_of(options, scene)
+      and identical(shot.sun, planet.direction(shot.sun_angle, options.sun_bearing))
   }
+
+  // All that's saved is the picture that was just rendered, or the card of the chart made from it.
+  claim never uses files except [files.read, io.make_folders, io.save]
+  claim before io.save(_, bytes) {
+    last panorama.render returned picture
+      and last Chart.of(picture: picture) returned paints
+      and (bytes == picture.to_ppm() or bytes == card.draw(paints).bytes)
+  }
+
+  // No angle is skipped, and after a mistake nothing has been written.
+  claim if succeeds {
+    panorama.render.calls.size == options.sun.angles.size
+      and io.save.calls.size == 2 * options.sun.angles.size
+  }
+
+  claim if fails Mistake(_) { io.make_folders never called and io.save never called }
 
   view = View.of(options.width, options.span, options.bottom, options.top) else fail Mistake {
     message: "--width, --span, --top and --bottom have to give a picture of 1 to 20000 rows",

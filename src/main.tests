@@ -210,6 +210,31 @@ test "each chart has the colors asked for, from its own picture's sky" with scen
   })
 }
 
+test "a card shows the chart's column, and leads from each paint to its height there"
+    with scenarios {
+  with_tool(() => {
+    paints = paints_in(skies("--sun 4 --chart-at 75 --colors 3").stdout)
+    pixels = pixels_of("01-sun+4")
+    card = read_file("out/01-sun+4.svg") else panic("the card wasn't written")
+    stops = List.filled_by(18, row => {
+      color = codec.hex(pixels[3 * (40 * row + 30)..][..3])
+      "<stop offset='{((F64(row) + 0.5) / 18.0).to_fixed(5)}' stop-color='#{color}'/>"
+    })
+
+    expect card.contains(">{stops.join("")}</linearGradient>")
+
+    // The strip is 448 high, and runs from 26 degrees down to -10.
+    expect card.contains(`y="100" width="140" height="448" fill="url(#sky)"`)
+    entries = card.split_text(`<path d="M158 `).list()[1..]
+    expect entries.size == 3
+    for index, paint in paints {
+      on_strip = 100.0 + 448.0 * (26.0 - paint.elevation) / 36.0
+      expect entries[index].starts_with("{on_strip.to_fixed(1)}h")
+      expect entries[index].contains("fill=\"{paint.hex}\"")
+    }
+  })
+}
+
 test "too little sky for any one chart stops the whole series" with scenarios {
   set_time_limit(120s)
   with_tool(() => {
@@ -239,6 +264,30 @@ test "a wrong option is named, and nothing is written" with scenarios {
   })
 }
 
+test "a number just outside its range is refused" with scenarios {
+  with_tool(() => {
+    for (option, below, above) in [
+      ("--sun-bearing", "-180.1", "180.1"),
+      ("--haze", "-0.1", "100.1"),
+      ("--fog", "-0.1", "20000.1"),
+      ("--distance", "0.9", "500000.1"),
+      ("--eye", "0.9", "20000.1"),
+      ("--chart-at", "-0.1", "100.1"),
+      ("--width", "0", "20001"),
+      ("--span", "0.9", "360.1"),
+      ("--top", "-90.1", "90.1"),
+      ("--bottom", "-90.1", "90.1"),
+    ] {
+      for number in [below, above] {
+        outcome = run_command("ridge -o out --sun 5 {option} {number}")
+        expect outcome.exit_code == 2 and outcome.stderr.contains("{option}: has to be from")
+      }
+    }
+
+    expect scenarios.count_files_containing("P6") == 0
+  })
+}
+
 test "a wrong or missing profile is named, and nothing is written" with scenarios {
   with_tool(() => {
     write_file("ridge", "0 0\n500 900\n400 0\n")
@@ -252,6 +301,21 @@ test "a folder that can't be written is reported" with scenarios {
   with_tool(() => {
     outcome = run_command("ridge -o ridge --sun 5 --width 40")
     expect outcome.exit_code == 1 and outcome.stderr.starts_with("skies: \"ridge\"")
+  })
+}
+
+test "a run replaces its own files alone, and keeps those it wrote before a failure"
+    with scenarios {
+  with_tool(() => {
+    write_file("out/01-sun+5.ppm", "an older picture")
+    write_file("out/notes.txt", "more ochre")
+    write_file("out/02-sun+3.ppm/in-the-way", "")
+    outcome = skies("--sun 5,3,1")
+    expect outcome.exit_code == 1 and outcome.stderr.contains("02-sun+3.ppm")
+    expect paints_in(outcome.stdout).size == 7
+    _ = pixels_of("01-sun+5")
+    expect scenarios.count_files_containing("P6") == 1
+    expect read_file("out/notes.txt") == "more ochre"
   })
 }
 

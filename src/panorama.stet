@@ -103,6 +103,11 @@ pub fn Panorama.color_at(self, column: Int, row: Int) -> Color {
 }
 
 pub fn Panorama.to_ppm(self) -> List<u8> {
+  // After its header, the file has each pixel's red, green and blue, and nothing else.
+  claim result
+    == concat(["P6\n{@view.width} {@view.height}\n255\n"])
+      + @pixels.flat_map(color => [color.red(), color.green(), color.blue()])
+
   var ppm = concat(["P6\n{@view.width} {@view.height}\n255\n"])
   ppm.reserve(3 * @pixels.size)
   for color in @pixels { ppm.extend([color.red(), color.green(), color.blue()]) }
