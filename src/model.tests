@@ -11,6 +11,7 @@ import ./skylight { Skylight }
 import ./spectrum { Spectrum }
 
 const fog_at_ground = 8e-4
+const sun_radius = F64(0.267).to_radians()
 
 pub data Valley {
   profile: Profile,
@@ -116,7 +117,7 @@ fn Valley.glow(self, point: Point, look: Direction, sun: Direction) -> Spectrum 
     + drops * @skylight.from_above(point, sun)
 }
 
-// Leaves out the sun's own disc, and stops where less than a part in 10^17 could get back.
+// Stops where less than a part in 10^17 could get back.
 pub fn Valley.light_from(self, look: Direction, sun: Direction) -> Spectrum {
   var light = Spectrum.flat(0.0), depth = Spectrum.flat(0.0), walked = 0.0
   var point = planet.overhead(@eye_height)
@@ -141,5 +142,6 @@ pub fn Valley.light_from(self, look: Direction, sun: Direction) -> Spectrum {
     walked += step
   }
 
-  light
+  if look.dot(sun) < sun_radius.cos() { return light }
+  light + left_after(depth) / (pi * sun_radius * sun_radius)
 }

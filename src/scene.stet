@@ -112,6 +112,10 @@ fn Scene.follow(self, ray: Ray, sun: Direction) -> (Surface, F64) {
 // A step also ends at each edge of a shadow, so that every step is wholly lit or wholly shaded.
 // That gives a shadow its true shape, with no bands or grain, however long the steps are.
 fn Scene.step_ends(self, ray: Ray, distance: F64, sun: Direction) -> List<F64> {
+  claim has_edges(result, @ridge.shadow_edges(ray, sun), distance)
+  claim has_edges(result, planet.shadow_edges(ray, sun, 0.0), distance)
+  claim every i in 1..result.size { not (result[i] < result[i - 1]) }
+
   var ends = Span { near: 0.0, far: distance }.step_ends(air_steps)
 
   // After sunset, most light comes from just beyond the shadow of the planet and its fog. If that's
@@ -131,12 +135,31 @@ fn Scene.step_ends(self, ray: Ray, distance: F64, sun: Direction) -> List<F64> {
 
   // The rim of the fog's shadow is soft, and gets a step of its own.
   rim_edges = fog_edges + planet.shadow_edges(ray, sun, @fog.opaque_height())
-  for edge in planet.shadow_edges(ray, sun, 0.0) + @ridge.shadow_edges(ray, sun) + rim_edges {
-    if 0.0 < edge < distance { ends.push(edge) }
-  }
-
+  add_edges(edit ends, rim_edges, distance)
+  add_edges(edit ends, planet.shadow_edges(ray, sun, 0.0), distance)
+  add_edges(edit ends, @ridge.shadow_edges(ray, sun), distance)
   ends.sort_by(end => end)
   ends
+}
+
+// Whether every edge that lies along a ray of this length is among the ends of its steps.
+spec fn has_edges(ends: [F64], edges: [F64], distance: F64) -> Bool {
+  every edge in edges {
+    if 0.0 < edge < distance {
+      any end in ends { identical(end, edge) }
+    }
+  }
+}
+
+fn add_edges(edit ends: List<F64>, edges: [F64], distance: F64) {
+  claim has_edges(ends, edges, distance)
+  claim ends.size >= (old ends).size and every i, end in old ends { identical(ends[i], end) }
+
+  for at, edge in edges {
+    invariant has_edges(ends, edges[..at], distance)
+
+    if 0.0 < edge < distance { ends.push(edge) }
+  }
 }
 
 fn Scene.direct_sunlight(self, point: Point, sun: Direction) -> Spectrum {

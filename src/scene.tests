@@ -116,6 +116,21 @@ test "the thickest haze is within 2% of the slow model, from inside it and from 
   }
 }
 
+test "the sun's disc is within 2% of the slow model, unless the ridge or the planet hides it" {
+  set_time_limit(120s)
+  (eye_height, fog_height, haze) =
+    each((2.0, 0.0, 0.0), (900.0, 650.0, 1.5), (300.0, 650.0, 10.0), (900.0, 0.0, 100.0))
+  pair = Pair.of(two_peaks, eye_height, fog_height, haze)
+  for sun_angle in [90.0, 30.0, 12.0, 6.0, 3.0, 1.0, 0.0, -0.5, -2.0] {
+    for bearing in [0.0, 70.0] {
+      sun = planet.direction(sun_angle, bearing)
+      for off_center in [0.0, 0.26, 0.28] {
+        expect pair.agrees(planet.direction(sun_angle + off_center, bearing), sun)
+      }
+    }
+  }
+}
+
 // Draws a valley from the whole range of every option, with most of them near the usual.
 fn Pair.drawn(edit rng: Rng) -> Pair {
   crest = List.filled_by(5, i => "{2_500 * i - 5_000} {rng.below(2_500)}").join("\n")
@@ -141,7 +156,7 @@ test "lines of sight drawn at random, in valleys drawn at random, are within 2% 
   for _ in 0..50 {
     sun = drawn_direction(edit rng, -20.0)
     look = drawn_direction(edit rng, -10.0)
-    if pair.scene.surface_toward(look, sun) is not :sun { expect pair.agrees(look, sun) }
+    expect pair.agrees(look, sun)
   }
 }
 
