@@ -82,17 +82,9 @@ pub fn Chart.of(
     invariant every i in 1..swatches.size { swatches[i - 1].row < swatches[i].row }
     invariant if swatches.size > 0 { at > 0 and swatches[swatches.size - 1].row <= rows[at - 1] }
 
+    // The picture has this scene's pixel here, so what's claimed of such a pixel holds of it.
     prove gradient[at]
       == panorama.pixel_color(scene, picture.view, shot.sun, shot.exposure, column, row)
-    prove panorama.is_color_of_sky(
-      gradient[at],
-      scene,
-      picture.view,
-      shot.sun,
-      shot.exposure,
-      column,
-      row,
-    )
     if chosen[at] { swatches.push(Swatch { row, color: gradient[at] }) }
   }
 

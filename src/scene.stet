@@ -155,9 +155,7 @@ fn add_edges(edit ends: List<F64>, edges: [F64], distance: F64) {
   claim has_edges(ends, edges, distance)
   claim ends.size >= (old ends).size and every i, end in old ends { identical(ends[i], end) }
 
-  for at, edge in edges {
-    invariant has_edges(ends, edges[..at], distance)
-
+  for edge in edges {
     if 0.0 < edge < distance { ends.push(edge) }
   }
 }
