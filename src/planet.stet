@@ -76,8 +76,8 @@ pub fn shades(point: Point, sun: Direction) -> Bool {
   Ray { origin: point, direction: sun }.distance_to_ground() is not none
 }
 
-// Returns the distances at which the ray's line crosses the cylinder that the planet's shadow is
-// half of, nearest first. The ray can't pass into or out of that shadow anywhere else. All that's
+// Returns the distances at which the ray's line crosses the side of the planet's shadow, which is a
+// cylinder, nearest first. The ray can't pass into or out of that shadow anywhere else. All that's
 // below `height` counts as part of the planet.
 pub fn shadow_edges(ray: Ray, sun: Direction, height: F64) -> List<F64> {
   // Seen from the sun, the cylinder is a circle.
@@ -87,7 +87,9 @@ pub fn shadow_edges(ray: Ray, sun: Direction, height: F64) -> List<F64> {
   if speed == 0.0 { return [] }
 
   inside = Ray { origin, direction: heading / speed }.span_below(height) else return []
-  [inside.near / speed, inside.far / speed]
+
+  // The half of the cylinder that's toward the sun is no shadow.
+  [inside.near / speed, inside.far / speed].filter(edge => ray.at(edge).dot(sun) <= 0.0)
 }
 
 // Divides a span into steps that grow with distance, since the nearest air counts for the most.
