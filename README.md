@@ -11,8 +11,8 @@ Build it with `stet build`, which writes tmp/main. Then:
 
     tmp/main examples/ridge.txt --sun 9,6,4,2,-1,-4 --haze 1.5 --fog 650 --colors 5 -o tmp/sunset
 
-That takes a few seconds for each angle, and writes 01-sun+9.ppm, 01-sun+9.svg and so on. A chart
-reads one column of the sky, from the top down:
+That takes a few seconds for each angle, or twice as long in the thickest haze, and writes
+01-sun+9.ppm, 01-sun+9.svg and so on. A chart reads one column of the sky, from the top down:
 
     04-sun+2: Sun at 2°, exposure 3.9
       color    elevation  up the picture
@@ -53,21 +53,41 @@ It exits with 2 for a mistake in the options or the profile, and with 1 if it ca
 
 ## What's proved, and what's tested
 
-Proved:
-- A point that's found to be in the shadow of the ridge or the planet gets no direct sunlight, and
-  a line of sight has no other way to look sunlight up. Finding the shadows, and ending each step of
-  a ray at their edges, is only tested.
-- Every picture of a run is rendered with the same exposure, unless the choice is `each`. That the
-  exposure then shows in the pixels is only tested.
-- A chart has exactly the number of colors asked for, all at different heights. Each is the
-  picture's own pixel at that height, in a place that was found to be sky. Telling the sky from the
-  ridge, the ground and the sun is only tested, and so is writing the chart and the picture out.
+Proved, and where each proof stops:
+- **Shadow.** A point that's found to be in the shadow of the ridge or the planet gets no direct
+  sunlight, and a line of sight has no other way to look sunlight up. Its steps are in order, and
+  one ends at each edge of those shadows that was found along it. Finding the shadows and their
+  edges, and adding up the light of the steps, is only tested.
+- **Options.** A run that succeeds renders one picture for each sun angle, in order. Each is
+  rendered with the haze, fog, distance, eye, bearing and view that were asked for, and with tables
+  that were worked out for that haze. Reading the command line and the profile, and what each option
+  then does to the light, is only tested.
+- **Exposure.** Every picture of a run is rendered with the same exposure, unless the choice is
+  `each`. If it's a number, that's the one. Metering, and how an exposure turns light into color,
+  are only tested.
+- **Charts.** A chart has exactly the number of colors asked for, all at different heights. Each is
+  a pixel of the picture that was rendered for that scene, with the sun and the exposure in the
+  chart's title. It's the color of one line of sight that was found to end in the sky, with no land
+  or sun blended in. Telling the sky from the ridge, the ground and the sun is only tested, and so
+  are the text and the card that show a chart.
+- **Files.** All that a run saves is the picture that it has just rendered, as a PPM of exactly its
+  pixels, or the card of that picture's chart. A run that reports a mistake in the profile, the
+  view or the number of colors has saved nothing and made no folder. The files' names, and that
+  every mistake is noticed, are only tested.
 
 Checked on every run, before anything is written: the ranges of all numbers, and that each picture
 has enough sky for its chart.
 
 Only tested:
-- The shadows, the fog and the table of absorption agree with slow walks toward the sun, and the sky
-  is within 2% of a slow model at the angles tried. That model shares the table of skylight, which
-  is an approximation, and is only compared with the rough brightness of real dusk.
+- The light is within 2% of a slow model (src/model.tests), which follows every sunbeam and has its
+  own ridge, ground and fog. That's tried on the sky, the sun's disc, the land and the shadow in
+  front of the ridge, from noon to night and in haze up to 100, and on 1,000 random lines of sight
+  in 20 random valleys. Light under a thousandth of a moonless sky's only has to be within 2% of
+  that level.
+- The pixels that the command writes are within two levels of that model's, in one run with the
+  defaults and one with every option of the scene and the view changed.
+- The model shares the make-up of the air, the film and the table of skylight with the program, so
+  it can't find a mistake in those. The skylight is an approximation, and is only compared with the
+  rough brightness of real dusk.
+- The shadows, the fog and the table of absorption each agree with a slow walk toward the sun.
 - Days are blue, haze whitens them, sunsets are red, and fog is bright where the sun gets through.
