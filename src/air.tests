@@ -1,3 +1,5 @@
+import ./fog
+
 // Adds a phase function up over the whole sphere.
 fn total_of(phase: fn(F64) -> F64) -> F64 {
   var total = 0.0
@@ -11,6 +13,7 @@ fn total_of(phase: fn(F64) -> F64) -> F64 {
 test "scattering neither makes light nor loses it" {
   expect total_of(cosine => Phases.at(cosine).gas).is_near(1.0, 1e-3)
   expect total_of(cosine => Phases.at(cosine).haze).is_near(1.0, 1e-3)
+  expect total_of(cosine => fog.phase(cosine)).is_near(1.0, 1e-3)
 }
 
 test "air never scatters more than it takes from a beam" (height: u16, haze: Haze) {

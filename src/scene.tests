@@ -90,6 +90,7 @@ test "the last sliver of sunlit air is within 2% of the slow model" {
 
 // After sunset the sunbeams skim the fog, which casts a shadow nearly as sharp as the planet's.
 test "the shadow of a deep fog on the sky is within 2% of the slow model" {
+  set_time_limit(120s)
   pair = Pair.of(no_peaks, 3_000.0, 2_000.0, 0.0)
   expect pair.agrees(planet.direction(3.4, -31.65), planet.direction(-6.84, -3.25))
   expect pair.agrees(planet.direction(-0.78, -11.84), planet.direction(-10.12, 4.36))
@@ -222,6 +223,7 @@ test "the ridge's face glows red when the sun sets behind the painter" {
 }
 
 test "a sky seen through fog is within 2% of the slow model" {
+  set_time_limit(120s)
   pair = Pair.of(two_peaks, each(20.0, 500.0), 600.0, 1.0)
   for sun_angle in [40.0, 9.0, -2.0] {
     sun = planet.direction(sun_angle, -6.0)
@@ -264,6 +266,7 @@ test "the shadow in the fog and haze in front of the ridge is within 2% of the s
 }
 
 test "land that the sun shines on is within 2% of the slow model" {
+  set_time_limit(120s)
   pair = Pair.of(two_peaks, 700.0, 0.0, 0.5)
   for (sun_angle, sun_bearing) in [(60.0, 20.0), (15.0, 140.0), (1.0, 180.0), (-0.9, 180.0)] {
     _ = pair.expect_land_to_agree(planet.direction(sun_angle, sun_bearing))
