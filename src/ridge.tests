@@ -37,6 +37,13 @@ test "a peak 1,000 m above the eye and 5 km off hides a sun below 11.3 degrees" 
   expect not ridge.shades(eye, planet.direction(11.2, each(-10.0, 10.0, 90.0, 180.0)))
 }
 
+test "a long, level ridge is as high in the middle as at its ends" {
+  ridge = Ridge.new(profile.parse("-200000 2000\n200000 2000"), 10_000.0)
+  eye = planet.overhead(900.0)
+  expect ridge.shades(eye, planet.direction(6.2, 0.0))
+  expect not ridge.shades(eye, planet.direction(6.3, 0.0))
+}
+
 test "the shadow is where a walk toward the sun meets the ridge" (
   heights: [Hundreds; 5],
   x: Offset,
