@@ -35,15 +35,11 @@ fn Valley.is_ridge_between(self, start: Point, end: Point) -> Bool {
     right = @profile.stations[i]
     if left.position <= crossing.x < right.position {
       share = (crossing.x - left.position) / (right.position - left.position)
-      return crossing.z < @crest_z(left) * (1.0 - share) + @crest_z(right) * share
+      return altitude(crossing) < left.height * (1.0 - share) + right.height * share
     }
   }
 
   false
-}
-
-fn Valley.crest_z(self, station: profile.Station) -> F64 {
-  ((planet.radius + station.height).powi(2) - station.position.powi(2) - @distance.powi(2)).sqrt()
 }
 
 fn lowest_altitude(start: Point, end: Point) -> F64 {

@@ -4,6 +4,8 @@ type Hundreds = Int where 0 <= it <= 30
 type Offset = Int where -6_000 <= it <= 6_000
 type Elevation = Int where -10 <= it <= 90
 type Bearing = Int where -180 <= it <= 180
+type Across = Int where -500_000 <= it <= 500_000
+type Up = Int where 0 <= it <= 20_000
 
 // A ridge 5 km ahead, with a station every 2 km from -4 km to 4 km.
 fn ridge_of(heights: [Hundreds; 5]) -> Ridge {
@@ -42,6 +44,24 @@ test "a long, level ridge is as high in the middle as at its ends" {
   eye = planet.overhead(900.0)
   expect ridge.shades(eye, planet.direction(6.2, 0.0))
   expect not ridge.shades(eye, planet.direction(6.3, 0.0))
+}
+
+test "anywhere on any ridge, the crest is as far above the ground as the profile says" (
+  one: (Across, Up),
+  other: (Across, Up),
+  distance: Distance,
+) {
+  if one.0 == other.0 { return }
+  (left, right) = if one.0 < other.0 { (one, other) } else { (other, one) }
+  ridge = Ridge.new(profile.parse("{left.0} {left.1}\n{right.0} {right.1}"), distance)
+  for share in [0.001, 0.13, 0.5, 0.77, 0.999] {
+    x = F64(left.0) + F64(right.0 - left.0) * share
+    crest = F64(left.1) + F64(right.1 - left.1) * share
+    for above in [-0.2, 0.2] {
+      z = ((planet.radius + crest + above).powi(2) - x * x - distance * distance).sqrt()
+      expect ridge.shades(vec3(x, 0.0, z), planet.direction(0.0, 0.0)) == (above < 0.0)
+    }
+  }
 }
 
 test "the shadow is where a walk toward the sun meets the ridge" (

@@ -205,6 +205,19 @@ test "a sky with the ridge's shadow across it is within 2% of the slow model" {
   }
 }
 
+test "a ridge whose points are far apart, and its shadow, are within 2% of the slow model" {
+  set_time_limit(120s)
+  pair = Pair.of("-300000 1200\n80000 2500\n450000 0", 900.0, 650.0, 3.0, 12_000.0)
+  for (sun_angle, sun_bearing) in [(2.0, 0.0), (5.0, -50.0), (9.0, 20.0), (1.0, 180.0)] {
+    sun = planet.direction(sun_angle, sun_bearing)
+    for elevation in [-6.0, 0.5, 3.0, 5.5, 8.0] {
+      for bearing in [-80.0, -30.0, 0.0, 60.0] {
+        expect pair.agrees(planet.direction(elevation, bearing), sun)
+      }
+    }
+  }
+}
+
 test "the ridge hides the sun and the sky, but not the ground in front of it" {
   scene = Scene.new(300.0, ridge_of(two_peaks), no_fog, 1.0)
   sun = planet.direction(4.0, 0.0)
