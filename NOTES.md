@@ -24,8 +24,8 @@
 ## Other rules that a painter would notice
 - The ridge is an upright sheet, square across the view, with no slopes. A profile that ends above
   the ground ends in a cliff. The planet's curve lowers a far ridge.
-- The crest is a straight line between two points of the profile, and doesn't follow the planet's
-  curve. Midway between points 10 km apart it's 2 m low, and at 100 km apart it's 200 m low.
+- Between two points of the profile, the crest's height above the ground changes evenly, however far
+  apart they are.
 - Shadows are cast from the sun's center, so their edges are sharp. The disc is drawn at its real
   size, and a sketch with fewer than about three pixels to a degree may miss it.
 - Light isn't bent by the air, so the sun sets about half a degree sooner than a real one.

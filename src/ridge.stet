@@ -2,12 +2,15 @@
 // profile, and it stands square across the view.
 import vectors { vec3 }
 import ./planet { Direction, Point, Ray }
-import ./profile { Profile }
+import ./profile { Profile, Station }
 
 pub type Distance = F64 where 1.0 <= it <= 500_000.0, "has to be from 1 to 500000 meters"
 
 // The way that the side which the painter sees is facing.
 pub const facing: Direction = vec3(0.0, -1.0, 0.0)
+
+// A straight piece of the outline cuts under the planet's curve. At this length that's by 2 cm.
+const longest_piece = 1_000.0
 
 // The outline goes from left to right. It starts and ends on the ground, so a profile whose end is
 // higher than that ends in a cliff.
@@ -16,14 +19,28 @@ pub type Ridge { distance: F64, outline: List<Point>, summit_z: F64 }
 pub fn Ridge.new(profile: Profile, distance: Distance) -> Ridge {
   stations = profile.stations
   var outline: List<Point> = [point_on_sheet(stations[0].position, 0.0, distance)]
-  outline.extend(
-    stations.map(station => point_on_sheet(station.position, station.height, distance))
-  )
-  outline.push(point_on_sheet(stations[stations.size - 1].position, 0.0, distance))
+  for i in 1..stations.size {
+    outline.append(corners_from(stations[i - 1], stations[i], distance))
+  }
+
+  last = stations[stations.size - 1]
+  outline.push(point_on_sheet(last.position, last.height, distance))
+  outline.push(point_on_sheet(last.position, 0.0, distance))
 
   var summit_z = 0.0
   for corner in outline { summit_z = max(summit_z, corner.z) }
   Ridge { distance, outline, summit_z }
+}
+
+// Divides the crest between two stations into pieces, and returns where each one begins.
+fn corners_from(left: Station, right: Station, distance: F64) -> List<Point> {
+  length = right.position - left.position
+  pieces = 1 + ((length / longest_piece).to_int() else panic("positions are numbers"))
+  List.filled_by(pieces, piece => {
+    share = F64(piece) / F64(pieces)
+    height = left.height + (right.height - left.height) * share
+    point_on_sheet(left.position + length * share, height, distance)
+  })
 }
 
 // The planet curves away, so a far point is lower than its height would suggest.

@@ -77,7 +77,7 @@ test "the shadow is where a walk toward the sun meets the ridge" (
       sun = planet.direction(elevation, bearing)
       depth = depth_below_crest(heights, point, sun) else -1.0
 
-      // The crest is straight between stations, and the model's follows the planet's curve.
+      // The crest is made of straight pieces, and the model's follows the planet's curve.
       if depth.abs() > 0.2 { expect ridge.shades(point, sun) == (depth > 0.0) }
     }
   }
