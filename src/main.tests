@@ -180,6 +180,19 @@ fn paints_in(chart: Str) -> List<Paint> {
   })
 }
 
+test "the sky isn't burned out to white when the ridge or the sun fills most of the picture"
+    with scenarios {
+  view = each(
+    "--sun 6 --eye 2 --fog 0 --distance 3000 --chart-at 51",
+    "--sun 90 --span 1 --top 90 --bottom 89.7",
+  )
+  with_tool(() => {
+    [paint] = paints_in(skies("{view} --colors 1").stdout) else panic("there's one color")
+    levels = codec.from_hex(paint.hex[1..]) else panic("a color is in hex")
+    expect average(levels) < 230
+  })
+}
+
 test "each chart has the colors asked for, from its own picture's sky" with scenarios {
   set_time_limit(120s)
   count = each(1, 4, 10)
