@@ -1,3 +1,9 @@
+import random { Rng }
+import ./fog { Fog }
+import ./profile
+import ./ridge { Ridge }
+import ./spectrum { Rgb }
+
 fn exposed(metered: [film.Tenths], exposing: Exposing) -> List<Int> {
   sun = planet.direction(0.0, 0.0)
   shots = metered.map(tenths => Shot { sun_angle: 0.0, sun, exposure: Exposure { tenths } })
@@ -15,4 +21,64 @@ test "an exposure that was printed can be asked for again" (exposing: Exposing) 
 
 test "other exposures are refused" {
   expect Exposing.read(each("", "auto", "nan", "inf", "100.1", "-101")) is none
+}
+
+// From a ridge that towers over the painter to one that she looks down on.
+fn drawn_scene(edit rng: Rng) -> Scene {
+  crest = List.filled_by(7, i => "{1_500 * i - 4_500} {500 + rng.below(1_500)}").join("\n")
+  ridge = Ridge.new(
+    profile.parse(crest) catch _ { panic("the profile is valid") },
+    2_000.0 + 6_000.0 * rng.float(),
+  )
+
+  fog = Fog { height: 300.0 * F64(rng.below(2)) }
+  Scene.new(F64(3_000.0).pow(rng.float()), ridge, fog, 4.0 * rng.float())
+}
+
+fn average_of(lights: [Rgb]) -> Rgb {
+  var total = Rgb.zero()
+  for light in lights { total += light }
+  total / F64(lights.size)
+}
+
+// Checks how light the sky and the whole picture look on average, where 1 is white. Returns false
+// if there's too little sky to judge.
+fn expect_good_exposure(scene: Scene, view: View, sun: Direction) -> Bool {
+  var sky = List<Rgb>(), land = List<Rgb>()
+  for row in 0..view.height {
+    for column in 0..view.width {
+      look = view.direction(F64(column) + 0.5, F64(row) + 0.5)
+      match scene.surface_toward(look, sun) {
+        :sky => sky.push(scene.light_from(look, sun).to_rgb())
+        :ridge | :ground => land.push(scene.light_from(look, sun).to_rgb())
+        :sun => {}
+      }
+    }
+  }
+
+  if 20 * sky.size < view.width * view.height { return false }
+  exposure = meter(scene, view, sun)
+  sky_level = spectrum.luminance(exposure.develop(average_of(sky)))
+  whole_level = spectrum.luminance(exposure.develop(average_of(sky + land)))
+  expect sky_level < 0.9 and whole_level < 0.8
+  expect sky_level > 0.8 or whole_level > 0.7
+  true
+}
+
+test "whatever else is in a picture, its sky is neither burned out nor needlessly dark" {
+  set_time_limit(120s)
+  var rng = random.new(u64(each(0..6))), judged = 0
+  scene = drawn_scene(edit rng)
+  for _ in 0..12 {
+    top = 5.0 + 45.0 * rng.float()
+    view = View.of(45, 80.0, top - 50.0, top) else panic("it has 28 rows")
+    sun = planet.direction(30.0 * rng.float() - 8.0, 60.0 * rng.float() - 30.0)
+    if expect_good_exposure(scene, view, sun) { judged += 1 }
+  }
+
+  expect judged > 0
+  for bottom in [89.0, 89.5, 89.7] {
+    overhead = View.of(45, 1.0, bottom, 90.0) else panic("it has rows")
+    expect expect_good_exposure(scene, overhead, planet.direction(90.0, 0.0))
+  }
 }
