@@ -37,6 +37,8 @@
   level of a moonless sky.
 - Pictures are sRGB. They have less contrast and stronger color than the light itself, as a painting
   would, and a fine dither that can move a chart's color by one level.
+- A picture is exposed for its average light, apart from the sun's disc, or for half of its sky's
+  average if that's more. The meter reads 32 by 24 rays, so it may overlook a sliver of sky.
 - An exposure is rounded to a tenth of a stop.
 - A chart of two or more colors includes the highest and lowest sky in its column, and the others
   crowd where the color changes fastest. A chart of one has the middle. In an even sky, such as a

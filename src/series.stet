@@ -12,6 +12,9 @@ const meter_rows = 24
 const metered_brightness = 0.7  // What the meter's reading is exposed to.
 const night_brightness = 1e-8   // A moonless sky. Nothing darker is exposed for any longer.
 
+// However much dark land there is, the sky's average is at most this many times the reading.
+const sky_headroom = 2.0
+
 pub type Exposing = as_one | one_by_one | fixed(Exposure)
 
 pub Exposing is Shown {
@@ -74,7 +77,7 @@ fn expose(metered: [Shot], exposing: Exposing) -> List<Shot> {
     every i, shot in result { shot.exposure == metered[i].exposure }
   }
 
-  // Sharing suits one of the pictures, and washes none of them out.
+  // Sharing suits one of the pictures, and exposes none for longer than would suit it alone.
   claim if exposing is :as_one {
     every i, shot in result {
       shot.exposure.tenths <= metered[i].exposure.tenths
@@ -95,7 +98,7 @@ fn expose(metered: [Shot], exposing: Exposing) -> List<Shot> {
 
 // Averages the light of the whole picture, apart from the sun's own disc, which would swamp it.
 fn meter(scene: Scene, view: View, sun: Direction) -> Exposure {
-  var total = 0.0
+  var whole = List<F64>(), sky = List<F64>()
   for row in 0..meter_rows {
     for column in 0..meter_columns {
       look = view.direction(
@@ -103,12 +106,20 @@ fn meter(scene: Scene, view: View, sun: Direction) -> Exposure {
         F64(view.height) * (F64(row) + 0.5) / F64(meter_rows),
       )
 
-      if scene.surface_toward(look, sun) is :sun { continue }
-      total += spectrum.luminance(scene.light_from(look, sun).to_rgb())
+      surface = scene.surface_toward(look, sun)
+      if surface is :sun { continue }
+      brightness = spectrum.luminance(scene.light_from(look, sun).to_rgb())
+      whole.push(brightness)
+      if surface is :sky { sky.push(brightness) }
     }
   }
 
-  reading = total / F64(meter_columns * meter_rows) + night_brightness
+  reading = max(average(whole), average(sky) / sky_headroom) + night_brightness
   Exposure.of_stops((metered_brightness / reading).log2())
     else panic("a reading is within 100 stops")
+}
+
+// The meter's rays may all miss the sky, or all end on the sun.
+fn average(brightnesses: [F64]) -> F64 {
+  if brightnesses.is_empty() { 0.0 } else { brightnesses.sum() / F64(brightnesses.size) }
 }
