@@ -167,7 +167,7 @@ test "when asked, each picture is exposed by itself, but night stays black" with
 }
 
 // A line of a printed chart.
-type Paint { hex: Text, elevation: F64, percent_up: F64 }
+type Paint { hex: Text, elevation: F64, percent_up: F64, label: Text }
 
 fn paints_in(chart: Str) -> List<Paint> {
   chart.lines().filter(line => line.starts_with("  #")).map(line => {
@@ -176,6 +176,7 @@ fn paints_in(chart: Str) -> List<Paint> {
       hex,
       elevation: degrees.trim_suffix("°").to_float() else panic("not an angle"),
       percent_up: percent.trim_suffix("%").to_float() else panic("not a percentage"),
+      label: "{degrees}, {percent} up",
     }
   })
 }
@@ -219,6 +220,28 @@ test "each chart has the colors asked for, from its own picture's sky" with scen
         expect paint.elevation > 2.0
         expect index != 0 or paint.elevation != 13.0  // That's the sun's disc.
       }
+    }
+  })
+}
+
+test "in a tall or a narrow picture too, each color is at the heights that are printed for it"
+    with scenarios {
+  set_time_limit(120s)
+  (width, top, bottom, rows, count) = each((400, 0.01, -0.01, 8, 8), (7, 90.0, -90.0, 1_260, 100))
+  with_tool(() => {
+    view = "--span 1 --width {width} --top {top} --bottom {bottom} --chart-at 0"
+    paints = paints_in(
+      run_command("ridge -o out --sun 3 --distance 400000 {view} --colors {count}").stdout
+    )
+    ppm = read_file_bytes("out/01-sun+3.ppm") else panic("the picture wasn't written")
+    pixels = ppm.last_items(3 * width * rows)
+    card = read_file("out/01-sun+3.svg") else panic("the card wasn't written")
+    expect paints.size == count
+    for paint in paints {
+      row = ((top - paint.elevation) * F64(width)).to_int() else panic("it's finite")
+      expect ((1.0 - paint.percent_up / 100.0) * F64(rows)).to_int() == row
+      expect paint.hex == "#{codec.hex(pixels[3 * width * row..][..3])}"
+      expect card.contains(">{paint.label}<")
     }
   })
 }
