@@ -34,7 +34,7 @@ pub fn draw(paints: Chart) -> Text {
 fn strip(paints: Chart, strip_height: Int) -> Html {
   var stops = List<Html>()
   for row, color in paints.strip {
-    offset = (F64(row) + 0.5) / F64(paints.strip.size)
+    offset = paints.view.share_down(row)
     stops.push("<stop offset='{offset.to_fixed(5)}' stop-color='{chart.hex(color)}'/>")
   }
 
@@ -51,12 +51,13 @@ fn entry(paints: Chart, index: Int, strip_height: Int) -> Html {
   top = header_height + index * pitch
   middle = top + pitch / 2 - 4
   on_strip =
-    (F64(header_height) + F64(strip_height) * (1.0 - paints.percent_up(swatch) / 100.0)).to_fixed(1)
+    (F64(header_height) + F64(strip_height) * paints.view.share_down(swatch.row)).to_fixed(1)
+  heights = paints.view.heights_of(swatch.row)
   """
     <path d="M{strip_right - 14} {on_strip}h28L{swatch_left - 14} {middle}h14" fill="none" stroke="#888"/>
     <rect x="{swatch_left}" y="{top}" width="120" height="{pitch - 8}" fill="{chart.hex(swatch.color)}"/>
     <text x="{label_left}" y="{middle - 3}" font-family="monospace" font-size="17">{chart.hex(swatch.color)}</text>
-    <text x="{label_left}" y="{middle + 15}" font-size="13" fill="#666">{paints.elevation(swatch).to_fixed(2)}°, {paints.percent_up(swatch).to_fixed(1)}% up</text>
+    <text x="{label_left}" y="{middle + 15}" font-size="13" fill="#666">{heights.degrees}°, {heights.percent_up}% up</text>
 
     """
 }

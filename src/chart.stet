@@ -93,14 +93,6 @@ pub fn Chart.of(
 
 pub fn hex(color: Color) -> Text { "#{Int(color.rgba >> 8).hex(6)}" }
 
-// The swatch's degrees above the horizon.
-pub fn Chart.elevation(self, swatch: Swatch) -> F64 { @view.elevation(F64(swatch.row) + 0.5) }
-
-// How far the swatch is from the picture's bottom edge to its top.
-pub fn Chart.percent_up(self, swatch: Swatch) -> F64 {
-  100.0 * (1.0 - (F64(swatch.row) + 0.5) / F64(@view.height))
-}
-
 pub fn Chart.title(self) -> Text {
   "Sun at {@shot.sun_angle}°, exposure {@shot.exposure.stops()}"
 }
@@ -108,9 +100,9 @@ pub fn Chart.title(self) -> Text {
 pub fn Chart.to_text(self) -> Text {
   var text = "{@title()}\n  color    elevation  up the picture\n"
   for swatch in @swatches {
-    elevation = @elevation(swatch).to_fixed(2).pad_start(8)
+    heights = @view.heights_of(swatch.row)
     text.add(
-      "  {hex(swatch.color)}  {elevation}°  {@percent_up(swatch).to_fixed(1).pad_start(13)}%\n"
+      "  {hex(swatch.color)}  {heights.degrees.pad_start(8)}°  {heights.percent_up.pad_start(13)}%\n"
     )
   }
 

@@ -22,7 +22,20 @@ pub fn View.direction(self, x: F64, y: F64) -> Direction {
   planet.direction(@elevation(y), (x - F64(@width) / 2.0) * @pixel_angle)
 }
 
-pub fn View.elevation(self, y: F64) -> F64 { @top - y * @pixel_angle }
+fn View.elevation(self, y: F64) -> F64 { @top - y * @pixel_angle }
+
+// How far the row's middle is from the picture's top edge to its bottom.
+pub fn View.share_down(self, row: Int) -> F64 { (F64(row) + 0.5) / F64(@height) }
+
+// Where a row is, as a chart prints it: above the horizon, and from the bottom edge to the top.
+pub data Heights { degrees: Text, percent_up: Text }
+
+pub fn View.heights_of(self, row: Int) -> Heights {
+  Heights {
+    degrees: @elevation(F64(row) + 0.5).to_fixed(2),
+    percent_up: (100.0 * (1.0 - @share_down(row))).to_fixed(1),
+  }
+}
 
 // The column that's this far from the left edge to the right.
 pub fn View.column_at(self, across: Percent) -> Int {
@@ -35,6 +48,25 @@ test "a view is centered straight ahead, and its height follows from its angles"
   expect [0.0, 35.0, 100.0].map(across => view.column_at(across)) == [0, 70, 199]
   expect view.direction(0.0, 0.0) == planet.direction(30.0, -50.0)
   expect view.direction(200.0, 70.0) == planet.direction(-5.0, 50.0)
+}
+
+test "in any view, both of a row's printed heights lie in that row" (
+  width: Side,
+  sweep: Sweep,
+  rows: Side,
+  top: Elevation,
+) {
+  pixel_angle = sweep / F64(width)
+  bottom = max(top - F64(rows) * pixel_angle, -90.0)
+  view = View.of(width, sweep, bottom, top) else return
+  for row in 0..view.height by 1 + view.height / 100 {
+    heights = view.heights_of(row)
+    degrees = heights.degrees.to_float() else panic("it's a number")
+    percent_up = heights.percent_up.to_float() else panic("it's a number")
+    expect F64(row) < (top - degrees) / pixel_angle < F64(row + 1)
+    expect F64(row) < (1.0 - percent_up / 100.0) * F64(view.height) < F64(row + 1)
+    expect degrees < 0.0 or not heights.degrees.starts_with("-")
+  }
 }
 
 expect View.of(200, 100.0, 30.0, -5.0) is none
