@@ -43,6 +43,7 @@
 - A chart of two or more colors includes the highest and lowest sky in its column, and the others
   crowd where the color changes fastest. A chart of one has the middle. In an even sky, such as a
   black one, two heights may have the same color.
+- A chart's heights have as many decimal places as it takes to name one row of the picture.
 - Sky that's seen through fog is still sky. Fog in front of the ridge or the ground isn't.
 - A run replaces files of the same names in its folder, and leaves the others. If a write fails, the
   files before it stay.

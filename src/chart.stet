@@ -102,7 +102,7 @@ pub fn Chart.to_text(self) -> Text {
   for swatch in @swatches {
     heights = @view.heights_of(swatch.row)
     text.add(
-      "  {hex(swatch.color)}  {heights.degrees.pad_start(8)}°  {heights.percent_up.pad_start(13)}%\n"
+      "  {hex(swatch.color)} {heights.degrees.pad_start(9)}°  {heights.percent_up.pad_start(13)}%\n"
     )
   }
 

@@ -32,9 +32,16 @@ pub data Heights { degrees: Text, percent_up: Text }
 
 pub fn View.heights_of(self, row: Int) -> Heights {
   Heights {
-    degrees: @elevation(F64(row) + 0.5).to_fixed(2),
-    percent_up: (100.0 * (1.0 - @share_down(row))).to_fixed(1),
+    degrees: within_row(@elevation(F64(row) + 0.5), @pixel_angle, 2),
+    percent_up: within_row(100.0 * (1.0 - @share_down(row)), 100.0 / F64(@height), 1),
   }
+}
+
+// Writes the height of a row's middle, with enough decimal places to stay clear of the row's edges.
+fn within_row(middle: F64, row_height: F64, least_places: Int) -> Text {
+  var places = least_places
+  while F64(0.1).powi(places) > 0.8 * row_height { places += 1 }
+  middle.round_to(places).to_fixed(places)
 }
 
 // The column that's this far from the left edge to the right.

@@ -42,6 +42,8 @@ expect_text wide/01-sun+3.ppm '20000 11'
 expect_exit 0 "$PROGRAM" ridge --sun 3 --width 112 --span 1 --bottom -88.57 --top 90 --colors 5000 -o tall
 expect_text tall/01-sun+3.ppm '112 20000'
 test "$(grep -c '#' out)" = 5000
+test "$(awk '/#/ { print $2 }' out | sort -u | wc -l)" = 5000
+test "$(awk '/#/ { print $3 }' out | sort -u | wc -l)" = 5000
 
 # A profile from a fine survey.
 awk 'BEGIN { for (i = 0; i < 20000; i++) print i - 10000, 1200 + 300 * sin(i / 700) + 20 * sin(i / 9) }' > fine
