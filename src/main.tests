@@ -300,6 +300,14 @@ test "a wrong option is named, and nothing is written" with scenarios {
   })
 }
 
+test "an option that's given twice is refused, so that neither value is silently lost"
+    with scenarios {
+  with_tool(() => {
+    expect_refusal("--sun 5,4 --sun 3", "--sun was given twice")
+    expect_refusal("--sun 5 --haze 1 --haze 9", "--haze was given twice")
+  })
+}
+
 test "a number just outside its range is refused" with scenarios {
   with_tool(() => {
     for (option, below, above) in [
