@@ -45,6 +45,7 @@
   black one, two heights may have the same color.
 - A chart's heights have as many decimal places as it takes to name one row of the picture.
 - Sky that's seen through fog is still sky. Fog in front of the ridge or the ground isn't.
+- An option that's given twice is a mistake.
 - A run replaces files of the same names in its folder, and leaves the others. If a write fails, the
   files before it stay.
 - The spec gives no ranges, so these are where the model stops making sense: heights up to 20 km, an

@@ -114,7 +114,7 @@ fn file_stem(number: Int, count: Int, sun_angle: F64) -> Text {
 }
 
 fn main() -> u8 {
-  options = cli.read<Options>("skies") catch e { return cli.report(e) }
+  options = cli.read<Options>("skies", reject_repeats: true) catch e { return cli.report(e) }
   run(options) catch e {
     return match e {
       Mistake(mistake) => io.report(2, "skies: {system.unquoted_line(mistake.message)}")
