@@ -62,6 +62,18 @@ pub fn plan(
     every shot in result { shot.exposure == asked }
   }
 
+  // What's metered is the picture that will be rendered.
+  claim if exposing is :one_by_one {
+    every shot in result { shot.exposure == meter(scene, view, shot.sun) }
+  }
+
+  claim if exposing is :as_one {
+    every shot in result {
+      shot.exposure.tenths <= meter(scene, view, shot.sun).tenths
+        and any other in result { shot.exposure == meter(scene, view, other.sun) }
+    }
+  }
+
   metered = sun_angles.map(sun_angle => {
     sun = planet.direction(sun_angle, bearing)
     Shot { sun_angle, sun, exposure: meter(scene, view, sun) }
