@@ -1,3 +1,4 @@
+import random { Rng }
 import ./spectrum { Rgb, luminance }
 
 fn Skylight.on_ground(self, sun_angle: F64) -> Rgb {
@@ -47,4 +48,83 @@ test "dusk is about as bright as it's measured to be" {
   lux = pi * 128_000.0
   expect 400.0 < luminance(skylight.on_ground(0.0)) * lux < 1_600.0
   expect 1.5 < luminance(skylight.on_ground(-6.0)) * lux < 10.0
+}
+
+// Violet light bounces the most, so it's the hardest for the table.
+const violet = 0
+
+// Draws a direction whose elevation has this sine.
+fn drawn_heading(edit rng: Rng, sine: F64) -> Direction {
+  planet.direction(sine.asin().to_degrees(), 360.0 * rng.float())
+}
+
+// Follows one path of light backward, bounce by bounce, and returns the violet that it brings. The
+// average of many is the true light, with none of the table's assumptions.
+fn light_along_path(
+  edit rng: Rng,
+  start: Ray,
+  sun: Direction,
+  haze: Haze,
+  table: Absorption,
+) -> F64 {
+  var ray = start, weight = 1.0, light = 0.0
+  loop {
+    turned = drawn_heading(edit rng, 2.0 * rng.float() - 1.0)
+    in_air = distance_to_scattering(edit rng, ray, haze)
+    distance = in_air else ray.distance_to_ground() else return light
+    point = ray.at(distance)
+    sunlight = (table.sunlight_at(point, sun) else Spectrum.flat(0.0)).bands[violet]
+    if in_air is none {
+      up = point / point.length()
+      weight *= planet.land_albedo.bands[violet]
+      light += weight * sunlight * max(up.dot(sun), 0.0) / pi
+      ray = Ray { origin: point + up, direction: (up + turned) / (up + turned).length() }
+    } else {
+      air = Air.at(planet.height_of(point), haze)
+      weight /= air.extinction.bands[violet]
+      light += weight * sunlight * air.scattering(Phases.at(ray.direction.dot(sun))).bands[violet]
+      weight *= 4.0 * pi * air.scattering(Phases.at(ray.direction.dot(turned))).bands[violet]
+      ray = Ray { origin: point, direction: turned }
+    }
+  }
+}
+
+// Draws how far the ray goes before the air stops it. Returns none if it gets to the ground or
+// space.
+fn distance_to_scattering(edit rng: Rng, ray: Ray, haze: Haze) -> F64? {
+  length = ray.distance_to_ground() else ray.distance_to_space()
+  var depth_left = -(1.0 - rng.float()).ln(), near = 0.0
+  for far in Span { near, far: length }.step_ends(30) {
+    rate = Air.at(planet.height_of(ray.at((near + far) / 2.0)), haze).extinction.bands[violet]
+    if depth_left < rate * (far - near) { return near + depth_left / rate }
+    depth_left -= rate * (far - near)
+    near = far
+  }
+
+  none
+}
+
+// The table takes scattered light to be even, which leaves it up to a fifth too dim here.
+test "by day, skylight is within 25% of following light through every bounce" {
+  set_time_limit(120s)
+  haze: Haze = 1.5
+  absorption = Absorption.new(haze)
+  skylight = Skylight.new(haze, absorption)
+  paths = 10_000
+  var rng = random.new(1)
+  for (height, sun_angle) in [(2.0, 60.0), (900.0, 25.0), (900.0, 6.0), (6_000.0, 12.0)] {
+    origin = planet.overhead(height)
+    sun = planet.direction(sun_angle, 0.0)
+    var around = 0.0, above = 0.0
+    for path in 0..paths {
+      share = (F64(path) + 0.5) / F64(paths)
+      anywhere = Ray { origin, direction: drawn_heading(edit rng, 2.0 * share - 1.0) }
+      upward = Ray { origin, direction: drawn_heading(edit rng, share.sqrt()) }
+      around += light_along_path(edit rng, anywhere, sun, haze, absorption) / F64(paths)
+      above += light_along_path(edit rng, upward, sun, haze, absorption) / F64(paths)
+    }
+
+    expect (skylight.all_around(origin, sun).bands[violet] / around).is_near(1.0, 0.25)
+    expect (skylight.from_above(origin, sun).bands[violet] / above).is_near(1.0, 0.25)
+  }
 }
