@@ -9,6 +9,14 @@
   anything is written. The other choices were a short chart or a padded one.
 - **Is air in shadow black?** The spec only denies it *direct* sunlight, so the rest of the sky still
   lights it. Without that there would be next to no twilight.
+- **How true does twilight have to be?** Light that has bounced more than once is estimated. Against
+  following every bounce, the sky's green in the default haze is within 10% while the sun is up, but
+  up to 45% too dim at dusk, most of all opposite the sun. In a haze of 100 it can be 85% too dim.
+  Following every bounce would be far slower.
+- **Should deep fog be gray from inside?** It's lit by the open sky at every depth, so under a low
+  sun a fog some kilometers deep looks sky blue. The other choice is to bounce light within the fog.
+- **Should a run clear away an earlier series in its folder?** It leaves it, so a shorter series, or
+  one of other angles, ends up among old pictures with another exposure. Clearing deletes her files.
 
 ## Rules that must always hold
 1. Air in the shadow of the ridge or the planet gets no direct sunlight.
@@ -45,9 +53,10 @@
   black one, two heights may have the same color.
 - A chart's heights have as many decimal places as it takes to name one row of the picture.
 - Sky that's seen through fog is still sky. Fog in front of the ridge or the ground isn't.
+- A picture has a whole number of rows, so its bottom edge can be half a pixel from `--bottom`.
 - An option that's given twice is a mistake.
 - A run replaces files of the same names in its folder, and leaves the others. If a write fails, the
-  files before it stay.
+  run stops, and the files before it stay. That includes printing a chart, as after `| head`.
 - The spec gives no ranges, so these are where the model stops making sense: heights up to 20 km, an
   eye at least 1 m up, a ridge from 1 m to 500 km ahead and within 500 km to either side, haze up to
   100, exposures within 100 stops of 0, and a picture of 1 to 360 degrees with at most 20,000 pixels

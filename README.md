@@ -63,13 +63,14 @@ Proved, and where each proof stops:
   that were worked out for that haze. Reading the command line and the profile, and what each option
   then does to the light, is only tested.
 - **Exposure.** Every picture of a run is rendered with the same exposure, unless the choice is
-  `each`. If it's a number, that's the one. Metering, and how an exposure turns light into color,
-  are only tested.
-- **Charts.** A chart has exactly the number of colors asked for, all at different heights. Each is
+  `each`. If it's a number, that's the one. A series is planned so that `each` gives a picture its
+  own meter reading, and `shared` gives them all the brightest one's. The meter itself, and how an
+  exposure turns light into color, are only tested.
+- **Charts.** A chart has exactly the number of colors asked for, all from different rows. Each is
   a pixel of the picture that was rendered for that scene, with the sun and the exposure in the
   chart's title. It's the color of one line of sight that was found to end in the sky, with no land
   or sun blended in. Telling the sky from the ridge, the ground and the sun is only tested, and so
-  are the text and the card that show a chart.
+  are the text and the card that show a chart, with the heights on them.
 - **Files.** All that a run saves is the picture that it has just rendered, as a PPM of exactly its
   pixels, or the card of that picture's chart. A run that reports a mistake in the profile, the
   view or the number of colors has saved nothing and made no folder. The files' names, and that
@@ -87,7 +88,11 @@ Only tested:
 - The pixels that the command writes are within two levels of that model's, in one run with the
   defaults and one with every option of the scene and the view changed.
 - The model shares the make-up of the air, the film and the table of skylight with the program, so
-  it can't find a mistake in those. The skylight is an approximation, and is only compared with the
-  rough brightness of real dusk.
+  it can't find a mistake in those.
+- The skylight is an approximation, so the 2% isn't a distance from a real sky. By day, in violet and
+  in the default haze, it's within 25% of following light through every bounce. At dusk it's only
+  compared with the rough brightness of a real one.
+- The crest is within 20 cm of the profile's height, on ridges of any length and at any distance.
+- The meter doesn't burn out the sky's average, where at least a twentieth of the picture is sky.
 - The shadows, the fog and the table of absorption each agree with a slow walk toward the sun.
 - Days are blue, haze whitens them, sunsets are red, and fog is bright where the sun gets through.
