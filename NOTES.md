@@ -1,22 +1,10 @@
 # Notes
 
 ## Open questions about the spec
-- **What are a color's "heights"?** I took them to be where it lies in the sky. The chart gives
-  both the angle above the horizon and how far up the picture that is, which scales to any cloth.
-- **Which part of the sky does a chart describe?** A twilight sky changes from side to side too. I
-  read one upright strip, which the painter can move, so that the chart is a real gradient.
-- **What if the picture has fewer rows of sky than the colors asked for?** The run is refused before
-  anything is written. The other choices were a short chart or a padded one.
-- **Is air in shadow black?** The spec only denies it *direct* sunlight, so the rest of the sky still
-  lights it. Without that there would be next to no twilight.
-- **How true does twilight have to be?** Light that has bounced more than once is estimated. Against
-  following every bounce, the sky's green in the default haze is within 10% while the sun is up, but
-  up to 45% too dim at dusk, most of all opposite the sun. In a haze of 100 it can be 85% too dim.
-  Following every bounce would be far slower.
-- **Should deep fog be gray from inside?** It's lit by the open sky at every depth, so under a low
-  sun a fog some kilometers deep looks sky blue. The other choice is to bounce light within the fog.
-- **Should a run clear away an earlier series in its folder?** It leaves it, so a shorter series, or
-  one of other angles, ends up among old pictures with another exposure. Clearing deletes her files.
+- **Should a paint's place be finer than a centimeter?** A plan's lengths have two decimals, as asked.
+  Where a pixel is a centimeter or less, as at the default width on a cloth of up to 16 m, the place
+  that's printed can fall in a neighbor of the paint's own pixel. It's never more than 5 mm out
+  either way. The other choice is more decimals, as a chart has.
 
 ## Rules that must always hold
 1. Air in the shadow of the ridge or the planet gets no direct sunlight.
@@ -28,8 +16,21 @@
    followed through the air.
 6. If I make a mistake in the profile or an option, I'm told what it is, and nothing is written.
 7. I get one picture for each angle, and it's of the ridge, haze, fog and view that I asked for.
+8. Every part's paint is within `--match` of the picture where that part was read.
+9. Every paint is really in that picture, where the plan says. Sky paint never goes on land, nor land
+   paint on sky, and none comes from the sun's disc.
+10. Asking for a plan changes no picture, chart or exposure.
 
 ## Other rules that a painter would notice
+- A color's heights are where it lies in the sky: its angle above the horizon, and how far up the
+  picture that is.
+- A chart describes one upright strip of the sky, which the painter can move.
+- If that strip has fewer rows of sky than the colors asked for, the run is refused before anything
+  is written.
+- Air in shadow isn't black. It gets no direct sunlight, but the rest of the sky still lights it.
+- Light that has bounced more than once is estimated, so dusk and thick haze come out too dim.
+- Fog is lit by the open sky at every depth, so under a low sun a fog some kilometers deep looks sky
+  blue from inside.
 - The ridge is an upright sheet, square across the view, with no slopes. A profile that ends above
   the ground ends in a cliff. The planet's curve lowers a far ridge.
 - Between two points of the profile, the crest's height above the ground changes evenly, however far
@@ -55,9 +56,32 @@
 - Sky that's seen through fog is still sky. Fog in front of the ridge or the ground isn't.
 - A picture has a whole number of rows, so its bottom edge can be half a pixel from `--bottom`.
 - An option that's given twice is a mistake.
-- A run replaces files of the same names in its folder, and leaves the others. If a write fails, the
-  run stops, and the files before it stay. That includes printing a chart, as after `| head`.
+- A run replaces files of the same names in its folder, and leaves the others, even an earlier
+  series or an earlier run's plans. If a write fails, the run stops, and the files before it stay.
+  That includes printing a chart or a plan, as after `| head`.
 - The spec gives no ranges, so these are where the model stops making sense: heights up to 20 km, an
   eye at least 1 m up, a ridge from 1 m to 500 km ahead and within 500 km to either side, haze up to
   100, exposures within 100 stops of 0, and a picture of 1 to 360 degrees with at most 20,000 pixels
   on a side.
+
+In a plan:
+- The picture fills the cloth, which sets its height. `--cloth` and `--grid` take whole centimeters
+  only. These are mistakes too: `--grid` or `--match` without `--cloth`, a grid under two pixels, and
+  more than 200 squares across or up. That goes for the default grid as well.
+- Squares start at the bottom left, so the last column and the top row may be cut short. A pixel
+  belongs to the square that holds its middle, and on a line, to the one right or above.
+- A square's sky part is its pixels that are wholly sky, as for a chart. Its land part is those that
+  are wholly ridge or wholly ground, fog included. Other pixels belong to neither.
+- A part is read at its pixel nearest the middle of the square, as cut. Ties go to the higher pixel,
+  then the left one.
+- Paints are numbered from 1, afresh for each picture. The chart's colors come first, in order, as
+  sky paints. Two colors differ by their largest difference in red, green or blue.
+- While any sky reading differs from every sky paint by more than `--match`, the reading farthest
+  from its nearest paint becomes the next one. Then the same is done for land, starting with the
+  first land reading. Ties, and "first", go by square, in rows from the top left.
+- Each part takes the nearest paint of its kind, and the lower number on a tie.
+- Every paint is listed, even an unused one, with the middle of the pixel that it came from and the
+  area of the pixels that take it. Lengths and areas have two decimals, with halves rounded up.
+- The skyline is the top of the highest pixel whose middle shows land, or 0. It's printed at each
+  upright grid line and both edges, from the pixel column on the line, the right-hand one between
+  two, and the last at the right edge.
