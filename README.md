@@ -51,6 +51,11 @@ straight ahead, and its meters above the valley floor. `#` begins a comment.
 
 It exits with 2 for a mistake in the options or the profile, and with 1 if it can't write.
 
+**Dusk and thick haze come out too dim,** because light that has bounced more than once is only
+estimated. Against following every bounce, the sky's green in the default haze is within 10% while
+the sun is up, but up to 45% too dim at dusk, most of all opposite the sun. In a haze of 100 it can
+be 85% too dim.
+
 ## What's proved, and what's tested
 
 Proved, and where each proof stops:
