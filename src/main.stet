@@ -4,9 +4,11 @@ import io
 import system
 import ./card
 import ./chart { Chart }
+import ./cloth { Cloth }
 import ./fog { Fog }
 import ./options { Options }
 import ./panorama
+import ./plan { Plan }
 import ./planet
 import ./profile { Profile }
 import ./ridge { Ridge }
@@ -20,6 +22,12 @@ type Mistake { message: Text }
 fn read_profile(path: Path) -> Profile {
   text = io.read_text(path) catch e { fail Mistake { message: e.unquoted() } }
   profile.parse(text) catch e { fail Mistake { message: "{path}: {e}" } }
+}
+
+// Returns none if the painter didn't ask for plans.
+fn cloth_for(options: Options, view: View) -> Cloth? {
+  width = try options.cloth
+  Cloth.of(view, width, options.square_side()) catch e { fail Mistake { message: e.message } }
 }
 
 spec fn is_scene_of(options: Options, scene: Scene) -> Bool {
@@ -81,6 +89,7 @@ fn run(options: Options) {
     message: "--width, --span, --top and --bottom have to give a picture of 1 to 20000 rows",
   }
 
+  asked_cloth = cloth_for(options, view)
   ridge = Ridge.new(read_profile(options.profile.path()), options.distance)
   scene = Scene.new(options.eye, ridge, Fog { height: options.fog }, options.haze)
   shots = series.plan(scene, view, options.sun.angles, options.sun_bearing, options.exposure)
@@ -104,6 +113,10 @@ fn run(options: Options) {
     io.save("{folder}/{name}.ppm", picture.to_ppm())
     io.save("{folder}/{name}.svg", card.draw(paints))
     io.write_stdout("{name}: {paints.to_text()}\n")
+    if asked_cloth is some(cloth) {
+      layout = Plan.of(scene, picture, paints, cloth, options.match_levels())
+      io.write_stdout("{layout.to_text()}\n")
+    }
   }
 }
 

@@ -363,5 +363,269 @@ test "a run replaces its own files alone, and keeps those it wrote before a fail
   })
 }
 
+const plan_ridge = "-9000 0\n-5000 1150\n-1500 1800\n200 1150\n1700 1650\n9000 0\n"
+
+// Each plan ends with an empty line.
+fn expect_plans(arguments: Str, printed: Str) {
+  scenarios.run(main, autostart: false, files: [("ridge", plan_ridge)], () => {
+    expect run_command("ridge -o out {arguments}")
+      == CommandResult { exit_code: 0, stdout: "{printed}\n\n" }
+  })
+}
+
+test "a plan follows its chart, and lists every paint, each square and the skyline" with scenarios {
+  set_time_limit(120s)
+  expect_plans(
+    "--sun 2 --colors 3 --width 160 --cloth 8 --grid 1",
+    """
+      01-sun+2: Sun at 2°, exposure 5.6
+        color    elevation  up the picture
+        #99b0c8     25.75°           99.3%
+        #c1cccd     12.75°           63.2%
+        #ecd78a      2.25°           34.0%
+
+      Cloth 8.00 by 3.60 m, in squares of 1.00 m
+        paint  color    kind  across      up      area
+            1  #99b0c8  sky     1.63    3.58      2.40
+            2  #c1cccd  sky     1.63    2.28      4.00
+            3  #ecd78a  sky     1.63    1.23      0.00
+            4  #f0bb5c  sky     6.88    0.98      0.10
+            5  #f7ecb7  sky     3.48    1.53      1.30
+            6  #dbd8b7  sky     1.48    1.53      1.75
+            7  #d3d6d2  sky     3.48    2.53      2.00
+            8  #a9bbcc  sky     2.48    3.33      4.40
+            9  #e9e1b9  sky     2.48    1.53      1.28
+           10  #ced1b6  sky     0.48    1.53      2.00
+           11  #586a7c  land    1.53    1.13      0.12
+           12  #d5a553  land    4.53    1.23      0.24
+           13  #a18361  land    5.38    1.28      0.26
+           14  #8c97a6  land    5.48    0.53      1.90
+           15  #707174  land    6.38    1.03      0.38
+           16  #b38c5b  land    3.38    1.38      0.33
+           17  #7b93ab  land    1.48    0.48      5.37
+        squares
+           1    1    8    8    8    8    1    1
+           8    2    2    7    7    2    2    8
+          10 6/11 9/15 5/16 5/12 9/13 6/15   10
+        4/17   17   17   17   14   14 4/17 4/17
+        across  skyline
+          0.00     0.90
+          1.00     1.00
+          2.00     1.25
+          3.00     1.50
+          4.00     1.15
+          5.00     1.40
+          6.00     1.15
+          7.00     0.90
+          8.00     0.90
+      """,
+  )
+}
+
+test "each picture has its own paints, and the last column and the top row are cut short"
+    with scenarios {
+  set_time_limit(120s)
+  expect_plans(
+    "--sun 6,-1 --colors 2 --width 150 --cloth 10.5 --grid 2 --match 30",
+    """
+      01-sun+6: Sun at 6°, exposure 4.3
+        color    elevation  up the picture
+        #8ca8c5     25.73°           99.3%
+        #e1daad      2.27°           34.6%
+
+      Cloth 10.50 by 4.76 m, in squares of 2.00 m
+        paint  color    kind  across      up      area
+            1  #8ca8c5  sky     2.14    4.73     17.00
+            2  #e1daad  sky     2.14    1.65      1.37
+            3  #d7dcd4  sky     5.01    2.98     11.63
+            4  #e2c788  sky     0.95    1.30      3.09
+            5  #798d9c  land    1.02    1.02      4.77
+            6  #c8b798  land   10.26    1.02      3.81
+            7  #a6a593  land    6.97    1.02      6.44
+        squares
+          1   1   1   1   1   1
+          1   3   3   3   1   1
+        4/5 2/7 2/6 2/7 4/5 4/6
+        across  skyline
+          0.00     1.19
+          2.00     1.54
+          4.00     1.96
+          6.00     1.75
+          8.00     1.54
+         10.00     1.19
+         10.50     1.19
+
+      02-sun-1: Sun at -1°, exposure 4.3
+        color    elevation  up the picture
+        #53617b     25.73°           99.3%
+        #a57b40      2.27°           34.6%
+
+      Cloth 10.50 by 4.76 m, in squares of 2.00 m
+        paint  color    kind  across      up      area
+            1  #53617b  sky     2.14    4.73     13.02
+            2  #a57b40  sky     2.14    1.65      0.89
+            3  #6e4541  sky     0.95    1.30      3.09
+            4  #86898a  sky     5.01    2.98     15.64
+            5  #c78e3d  sky     5.29    1.65      0.49
+            6  #394457  land    1.02    1.02     15.02
+        squares
+          1   1   1   1   1   1
+          1   4   4   4   4   1
+        3/6 2/6 5/6 2/6 3/6 3/6
+        across  skyline
+          0.00     1.19
+          2.00     1.54
+          4.00     1.96
+          6.00     1.75
+          8.00     1.54
+         10.00     1.19
+         10.50     1.19
+      """,
+  )
+}
+
+test "the loosest match adds no sky paint, and one for the land" with scenarios {
+  set_time_limit(120s)
+  expect_plans(
+    "--sun 4 --colors 6 --width 120 --cloth 12 --grid 4 --match 255",
+    """
+      01-sun+4: Sun at 4°, exposure 4.8
+        color    elevation  up the picture
+        #90abc5     25.67°           99.1%
+        #a2b9ca     19.00°           80.6%
+        #b6c6cc     13.00°           63.9%
+        #cfd5c4      7.00°           47.2%
+        #dbd8b5      4.33°           39.8%
+        #e5d89d      2.33°           34.3%
+
+      Cloth 12.00 by 5.40 m, in squares of 4.00 m
+        paint  color    kind  across      up      area
+            1  #90abc5  sky     2.45    5.35     11.20
+            2  #a2b9ca  sky     2.45    4.35      0.00
+            3  #b6c6cc  sky     2.45    3.45      5.60
+            4  #cfd5c4  sky     2.45    2.55      0.00
+            5  #dbd8b5  sky     2.45    2.15     18.66
+            6  #e5d89d  sky     2.45    1.85      7.65
+            7  #757976  land    2.15    1.65     18.70
+        squares
+          1   3   1
+        5/7 6/7 5/7
+        across  skyline
+          0.00     1.40
+          4.00     2.10
+          8.00     2.00
+         12.00     1.40
+      """,
+  )
+}
+
+test "a square that the sun's disc fills has no paint, and a picture without land has no skyline"
+    with scenarios {
+  set_time_limit(120s)
+  expect_plans(
+    "--sun 20 --colors 1 --width 60 --span 1 --top 20.5 --bottom 19.5 --chart-at 0 "
+      + "--cloth 3 --match 40",
+    """
+      01-sun+20: Sun at 20°, exposure 3.0
+        color    elevation  up the picture
+        #b5c4d3     19.99°           49.2%
+
+      Cloth 3.00 by 3.00 m, in squares of 0.50 m
+        paint  color    kind  across      up      area
+            1  #b5c4d3  sky     0.03    1.48      6.69
+        squares
+        1 1 1 1 1 1
+        1 1 1 1 1 1
+        1 1 - - 1 1
+        1 1 - - 1 1
+        1 1 1 1 1 1
+        1 1 1 1 1 1
+        across  skyline
+          0.00     0.00
+          0.50     0.00
+          1.00     0.00
+          1.50     0.00
+          2.00     0.00
+          2.50     0.00
+          3.00     0.00
+      """,
+  )
+}
+
+test "at night, black sky and black land still have paints of their own" with scenarios {
+  set_time_limit(120s)
+  expect_plans(
+    "--sun -40 --colors 2 --width 100 --top 3 --bottom -9 --chart-at 0 --exposure 0 "
+      + "--cloth 4 --grid 0.8",
+    """
+      01-sun-40: Sun at -40°, exposure 0.0
+        color    elevation  up the picture
+        #000000      2.60°           96.7%
+        #000000      0.20°           76.7%
+
+      Cloth 4.00 by 0.60 m, in squares of 0.80 m
+        paint  color    kind  across      up      area
+            1  #000000  sky     0.02    0.58      0.24
+            2  #000000  sky     0.02    0.46      0.00
+            3  #000000  land    0.38    0.30      1.82
+        squares
+        1/3 1/3 1/3 1/3 1/3
+        across  skyline
+          0.00     0.40
+          0.80     0.56
+          1.60     0.60
+          2.40     0.60
+          3.20     0.48
+          4.00     0.40
+      """,
+  )
+}
+
+test "a mistake in a plan's options is named, and nothing is written" with scenarios {
+  with_tool(() => {
+    for (arguments, message) in [
+      ("--width 160 --grid 1", "--grid needs --cloth"),
+      ("--grid 0.5", "--grid needs --cloth"),
+      ("--match 12", "--match needs --cloth"),
+      ("--width 100 --cloth 12 --grid 0.23", "--grid has to be at least two pixels"),
+      ("--width 100 --cloth 25.01", "--grid has to be at least two pixels"),
+      ("--cloth 20.01 --grid 0.1", "--grid has to give at most 200 squares"),
+      ("--span 10 --cloth 10 --grid 0.1", "--grid has to give at most 200 squares"),
+      ("--width 160 --cloth 8.005", "--cloth"),
+      ("--cloth 8 --grid 0.505", "--grid"),
+      ("--cloth nan", "--cloth"),
+      ("--cloth 0.99", "--cloth: has to be from 1 to 100"),
+      ("--cloth 100.01", "--cloth: has to be from 1 to 100"),
+      ("--cloth 8 --grid 0.09", "--grid: has to be from 0.1 to 100"),
+      ("--cloth 8 --grid 100.01", "--grid: has to be from 0.1 to 100"),
+      ("--cloth 8 --match -1", "--match: has to be from 0 to 255"),
+      ("--cloth 8 --match 256", "--match: has to be from 0 to 255"),
+      ("--cloth 8 --match 1.5", "--match"),
+      ("--cloth 8 --cloth 9", "--cloth was given twice"),
+    ] {
+      outcome = run_command("ridge -o out --sun 2 {arguments}")
+      expect outcome.exit_code == 2 and outcome.stdout == ""
+      expect outcome.stderr.contains(message)
+    }
+
+    expect scenarios.count_files_containing("P6") == 0
+  })
+}
+
+test "asking for plans changes no picture, card, chart or exposure" with scenarios {
+  set_time_limit(120s)
+  with_tool(() => {
+    plain = skies("--sun 6,-2").stdout
+    planned = run_command("ridge -o planned --width 40 --sun 6,-2 --cloth 8.000").stdout
+    sections = planned.split_text("\n\n").list()
+    expect sections.size == 5
+    expect sections.filter(section => not section.starts_with("Cloth")).join("\n\n") == plain
+    for file in ["01-sun+6.ppm", "01-sun+6.svg", "02-sun-2.ppm", "02-sun-2.svg"] {
+      expect read_file_bytes("out/{file}") is some(bytes)
+        and read_file_bytes("planned/{file}") == bytes
+    }
+  })
+}
+
 expect file_stem(3, 5, -0.0) == "03-sun+0"
 expect file_stem(3, 120, -2.5) == "003-sun-2.5"

@@ -2,7 +2,9 @@
 import cli
 import ./air { Haze }
 import ./chart { ColorCount }
+import ./cloth { ClothWidth, SquareSide }
 import ./fog { FogHeight }
+import ./paints { Tolerance }
 import ./ridge { Distance }
 import ./scene { EyeHeight }
 import ./series { Exposing }
@@ -27,7 +29,18 @@ pub data Options {
   span: Sweep = 80,              // the degrees from its left edge to its right
   top: Elevation = 26,           // the degrees above the horizon of its top edge
   bottom: Elevation = -10,       // and of its bottom edge
-} where bottom < top, "--bottom has to be below --top"
+  cloth: ClothWidth?,            // the cloth's width, which asks for a plan of each picture
+  grid: SquareSide?,             // the side of a plan's squares (0.5 by default)
+  tolerance: Tolerance?,         // how far a paint may be from the picture (12 by default)
+}
+  where bottom < top, "--bottom has to be below --top",
+    cloth is not none or grid is none, "--grid needs --cloth",
+    cloth is not none or tolerance is none, "--match needs --cloth"
+
+// These two get their defaults here, so that the rules above can tell whether they were given.
+pub fn Options.square_side(self) -> SquareSide { @grid else 0.5 }
+
+pub fn Options.match_levels(self) -> Tolerance { @tolerance else 12 }
 
 pub Options is cli.Cli {
   profile as "PROFILE",
@@ -43,7 +56,10 @@ pub Options is cli.Cli {
   width as "--width PIXELS",
   span as "--span DEGREES",
   top as "--top DEGREES",
-  bottom as "--bottom DEGREES"
+  bottom as "--bottom DEGREES",
+  cloth as "--cloth METERS",
+  grid as "--grid METERS",
+  tolerance as "--match LEVELS"
 }
 
 pub data SunAngles { angles: List<Elevation> }

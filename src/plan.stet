@@ -1,0 +1,105 @@
+// The plan of one picture: which paint goes on each part of each square of the cloth.
+import ./chart { Chart }
+import ./cloth { Cloth, Pixel, SquareMeters }
+import ./paints { Tolerance }
+import ./panorama { Panorama }
+import ./parts { Part, Reading }
+import ./scene { Scene }
+
+// A part, and the position of its paint among the plan's.
+pub data Coat { part: Part, paint: Int }
+
+pub fn Coat.number(self) -> Text { "{@paint + 1}" }
+
+pub type Plan {
+  pub readonly title: Text,
+  pub readonly cloth: Cloth,
+  pub readonly paints: List<Reading>,
+  pub readonly coats: List<Coat>,
+  pub readonly skyline: List<Int>,  // In pixels from the bottom edge, for each column.
+}
+
+pub fn Plan.of(
+  scene: Scene,
+  picture: Panorama,
+  chart: Chart,
+  cloth: Cloth,
+  tolerance: Tolerance,
+) -> Plan {
+  charted = chart.swatches.map(swatch => {
+    Reading {
+      kind: :sky,
+      pixel: Pixel { column: chart.column, row: swatch.row },
+      color: swatch.color,
+    }
+  })
+
+  found = parts.find(scene, chart.shot.sun, picture, cloth)
+  chosen = paints.choose(charted, found.map(part => part.reading), tolerance)
+  coats = found.map(part => {
+    Coat { part, paint: paints.nearest(chosen, part.reading) else panic("every part has a paint") }
+  })
+
+  skyline = parts.skyline(scene, picture.view, chart.shot.sun)
+  Plan { title: chart.title(), cloth, paints: chosen, coats, skyline }
+}
+
+// How much of the cloth each paint covers.
+pub fn Plan.areas(self) -> List<SquareMeters> {
+  var pixels = List.filled(@paints.size, 0)
+  for coat in @coats { pixels[coat.paint] += coat.part.pixel_count() }
+  pixels.map(count => @cloth.area_of(count))
+}
+
+pub fn Plan.heading(self) -> Text {
+  height = @cloth.length_of(@cloth.view.height)
+  "Cloth {@cloth.width} by {height} m, in squares of {@cloth.side} m"
+}
+
+pub fn Plan.to_text(self) -> Text {
+  "{@heading()}\n{@paint_table()}{@square_table()}{@skyline_table()}"
+}
+
+fn Plan.paint_table(self) -> Text {
+  var text = "  paint  color    kind  across      up      area\n"
+  areas = @areas()
+  for at, paint in @paints {
+    (across, up) = @cloth.place_of(paint.pixel)
+    text.add("{"{at + 1}".pad_start(7)}  {chart.hex(paint.color)}  {paint.kind.name.pad_end(4)}")
+    text.add("{cell(across.text(), 7)}{cell(up.text(), 7)}{cell(areas[at].text(), 9)}\n")
+  }
+
+  text
+}
+
+fn Plan.square_table(self) -> Text {
+  by_square = @coats.group_by(coat => coat.part.square)
+  labels = @cloth.squares().map(square => {
+    if by_square.get(square) is some(coats) {
+      coats.map(coat => coat.number()).join("/")
+    } else {
+      "-"
+    }
+  })
+
+  widest = labels.map(label => label.size).max() else panic("a cloth has a square")
+  var text = "  squares\n"
+  for row in labels.chunks(@cloth.squares_across()) {
+    text.add(" {row.map(label => cell(label, widest)).join("")}\n")
+  }
+
+  text
+}
+
+fn Plan.skyline_table(self) -> Text {
+  var text = "  across  skyline\n"
+  for line in @cloth.uprights() {
+    height = @cloth.length_of(@skyline[line.column])
+    text.add("{cell(line.across.text(), 7)}{cell(height.text(), 8)}\n")
+  }
+
+  text
+}
+
+// The space keeps even a number that's too wide apart from the one before it.
+fn cell(text: Str, width: Int) -> Text { " {text.pad_start(width)}" }
