@@ -107,6 +107,11 @@ pub fn Cloth.uprights(self) -> List<Upright> {
   lines + [Upright { across: @width, column: @view.width - 1 }]
 }
 
+// How many pixels long this is, for drawing.
+pub fn Cloth.pixels_in(self, length: Meters) -> F64 {
+  F64(length.units * @view.width) / F64(@width.units)
+}
+
 // The length of this many pixels.
 pub fn Cloth.length_of(self, pixels: Int) -> Meters { @length_of_halves(2 * pixels) }
 

@@ -14,6 +14,7 @@ import ./profile { Profile }
 import ./ridge { Ridge }
 import ./scene { Scene }
 import ./series
+import ./sheet
 import ./view { View }
 
 // Something that the painter has to change. These are all found before anything is written.
@@ -115,6 +116,7 @@ fn run(options: Options) {
     io.write_stdout("{name}: {paints.to_text()}\n")
     if asked_cloth is some(cloth) {
       layout = Plan.of(scene, picture, paints, cloth, options.match_levels())
+      io.save("{folder}/{name}-plan.svg", sheet.draw(layout))
       io.write_stdout("{layout.to_text()}\n")
     }
   }

@@ -620,9 +620,30 @@ test "asking for plans changes no picture, card, chart or exposure" with scenari
     sections = planned.split_text("\n\n").list()
     expect sections.size == 5
     expect sections.filter(section => not section.starts_with("Cloth")).join("\n\n") == plain
+    expect read_file("out/01-sun+6-plan.svg") is none
     for file in ["01-sun+6.ppm", "01-sun+6.svg", "02-sun-2.ppm", "02-sun-2.svg"] {
       expect read_file_bytes("out/{file}") is some(bytes)
         and read_file_bytes("planned/{file}") == bytes
+    }
+  })
+}
+
+test "each plan is saved as a sheet, with its own chart's title and the paints that were printed"
+    with scenarios {
+  set_time_limit(120s)
+  with_tool(() => {
+    sections = skies("--sun 6,-2 --cloth 8").stdout.split_text("\n\n").map(section => "{section}")
+    for index, name in ["01-sun+6", "02-sun-2"] {
+      svg = read_file("out/{name}-plan.svg") else panic("the sheet wasn't written")
+      expect svg.contains(">{sections[2 * index].lines()[0].trim_prefix("{name}: ")}</text>")
+      rows = sections[2 * index + 1].lines().filter(line => line.contains("#"))
+      expect svg.count(" m²<") == rows.size
+      for row in rows {
+        [number, hex, kind, _, _, area] = row.words().list() else panic("a paint has six columns")
+        entry = svg.cut_text("bold\">{number}</text>\n").1 else panic("it's not in the key")
+        expect entry.lines()[0].contains("fill=\"{hex}\"")
+        expect entry.lines()[1].ends_with(">{hex} {kind} {area} m²</text>")
+      }
     }
   })
 }

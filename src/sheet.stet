@@ -1,0 +1,169 @@
+// Draws a plan as an SVG sheet to carry to the cloth, with a key of its paints below.
+import markup
+import ./chart
+import ./cloth { Block, Cloth, Meters }
+import ./parts { Run }
+import ./plan { Plan }
+
+const margin = 80
+const header_height = 140
+const least_width = 760
+
+// The cloth is drawn at least this long, and its squares at least this wide.
+const least_cloth_length = 1000.0
+const least_square_side = 50.0
+
+const key_entry_width = 280
+const key_entry_height = 28
+
+// The cloth on the sheet, where `scale` is the length of one of the picture's pixels.
+type Frame { cloth: Cloth, scale: F64 }
+
+fn Frame.of(cloth: Cloth) -> Frame {
+  longer_side = F64(max(cloth.view.width, cloth.view.height))
+  scale = max(least_cloth_length / longer_side, least_square_side / cloth.pixels_in(cloth.side))
+  Frame { cloth, scale }
+}
+
+fn Frame.width(self) -> F64 { F64(@cloth.view.width) * @scale }
+
+fn Frame.height(self) -> F64 { F64(@cloth.view.height) * @scale }
+
+fn Frame.length_of(self, length: Meters) -> F64 { @cloth.pixels_in(length) * @scale }
+
+fn whole(length: F64) -> Int { length.ceil().to_int() else panic("a length is a number") }
+
+pub fn draw(plan: Plan) -> Text {
+  frame = Frame.of(plan.cloth)
+  width = max(least_width, whole(frame.width()) + 2 * margin)
+  key_top = header_height + whole(frame.height()) + 60
+  key_rows = plan.paints.size.ceil_div((width - 2 * margin) / key_entry_width)
+  height = key_top + key_rows * key_entry_height + 40
+
+  // The inner picture is measured in the panorama's pixels.
+  view = plan.cloth.view
+  drawing: Html = """
+    <title>{plan.title}</title>
+    <rect width="{width}" height="{height}" fill="#fff"/>
+    <text x="{margin}" y="40" font-size="22">{plan.title}</text>
+    <text x="{margin}" y="62">{plan.heading()}</text>
+    <g transform="translate({margin} {header_height})">
+    <svg width="{frame.width().to_fixed(3)}" height="{frame.height().to_fixed(3)}" viewBox="0 0 {view.width} {view.height}" preserveAspectRatio="none">
+    <g id="parts" shape-rendering="crispEdges">
+    {fills(plan)}</g>
+    </svg>
+    {grid(frame)}</g>
+    <g id="key" transform="translate({margin} {key_top})">
+    {key(plan, key_rows)}</g>
+    """
+
+  // Without the style, a browser would crop the sheet when it's printed. An Html can't hold one
+  // inside an svg, so this outer part is plain text.
+  """
+    <svg xmlns="http://www.w3.org/2000/svg" width="{width}" height="{height}" viewBox="0 0 {width} {height}" font-family="sans-serif" font-size="13" fill="#222">
+    <style>@media print \{ :root \{ width: 100%; height: 100% } }</style>
+    {drawing.xml()}
+    </svg>
+
+    """
+}
+
+fn fills(plan: Plan) -> List<Html> {
+  plan.coats.map(coat => {
+    boxes = blocks_of(coat.part.runs).map(block => {
+      "M{block.left} {block.top}H{block.right}V{block.bottom}H{block.left}z"
+    })
+
+    fill: Html = "<path d='{boxes.join("")}' fill='{chart.hex(plan.paints[coat.paint].color)}'/>\n"
+    fill
+  })
+}
+
+// Stacks each run on the one before if they line up, so that a whole square is one block.
+fn blocks_of(runs: [Run]) -> List<Block> {
+  var blocks = List<Block>()
+  for run in runs {
+    if edit blocks.last() is some(block)
+        and (block.left, block.right, block.bottom) == (run.left, run.right, run.row) {
+      block.bottom += 1
+    } else {
+      blocks.push(Block { left: run.left, right: run.right, top: run.row, bottom: run.row + 1 })
+    }
+  }
+
+  blocks
+}
+
+// A line with a white edge, which shows on any paint.
+fn edged_line(name: Str, path: Str, color: Str, width: F64) -> Html {
+  """
+    <g id="{name}" fill="none" stroke-linejoin="round">
+    <path d="{path}" stroke="#fff" stroke-width="{2.0 * width}" stroke-opacity="0.6"/>
+    <path d="{path}" stroke="{color}" stroke-width="{width}"/>
+    </g>
+
+    """
+}
+
+fn grid(frame: Frame) -> Html {
+  cloth = frame.cloth
+  (width, height) = (frame.width(), frame.height())
+  var path = "", labels = List<Html>()
+  for mark in marks(frame, cloth.squares_across(), cloth.view.width, 44.0) {
+    path.add("M{mark.line_at.to_fixed(2)} 0V{(height + 5.0).to_fixed(2)}")
+    labels.push(
+      "<text x='{mark.label_at.to_fixed(1)}' y='{(height + 20.0).to_fixed(1)}' text-anchor='middle'>{mark.label}</text>\n"
+    )
+  }
+
+  for mark in marks(frame, cloth.squares_up(), cloth.view.height, 14.0) {
+    path.add("M-5 {(height - mark.line_at).to_fixed(2)}H{width.to_fixed(2)}")
+    labels.push(
+      "<text x='-9' y='{(height - mark.label_at + 4.0).to_fixed(1)}' text-anchor='end'>{mark.label}</text>\n"
+    )
+  }
+
+  """
+    {edged_line("grid", path, "#444", 0.75)}<g id="meters" font-size="11">
+    {labels}<text x="-9" y="{(height + 36.0).to_fixed(1)}" text-anchor="end">meters</text>
+    </g>
+
+    """
+}
+
+// A line of the grid and its label, as distances on the sheet from the cloth's bottom left corner.
+type Mark { line_at: F64, label: Text, label_at: F64 }
+
+// Where the last square is cut short, the edge's label moves out to leave `room` for the one
+// before.
+fn marks(frame: Frame, squares: Int, pixels: Int, room: F64) -> List<Mark> {
+  lines = List.filled_by(squares, square => {
+    meters = frame.cloth.side * square
+    Mark {
+      line_at: frame.length_of(meters),
+      label: meters.text(),
+      label_at: frame.length_of(meters),
+    }
+  })
+
+  edge = F64(pixels) * frame.scale
+  label_at = max(edge, lines[squares - 1].label_at + room)
+  lines + [Mark { line_at: edge, label: frame.cloth.length_of(pixels).text(), label_at }]
+}
+
+// The paints go down each column in turn.
+fn key(plan: Plan, rows: Int) -> List<Html> {
+  areas = plan.areas()
+  var entries = List<Html>()
+  for at, paint in plan.paints {
+    (x, y) = (at / rows * key_entry_width, at % rows * key_entry_height)
+    entries.push("""
+      <text x="{x + 40}" y="{y + 16}" text-anchor="end" font-weight="bold">{at + 1}</text>
+      <rect x="{x + 48}" y="{y}" width="36" height="22" fill="{chart.hex(paint.color)}" stroke="#888"/>
+      <text x="{x + 92}" y="{y + 16}" font-family="monospace" font-size="12">{chart.hex(paint.color)} {paint.kind.name} {areas[at].text()} m²</text>
+
+      """)
+  }
+
+  entries
+}

@@ -1,0 +1,111 @@
+// These tests read back what a sheet shows.
+import random
+import ./plan_model { Sample }
+
+// Calls `check` with drawn plans, and their sheets.
+fn for_drawn_sheets(check: fn(Sample, Plan, Str)) {
+  var rng = random.new(u64(each(0..6)))
+  sample = Sample.drawn(edit rng)
+  for _ in 0..10 {
+    plan = sample.plan(sample.drawn_cloth(edit rng), 2)
+    check(sample, plan, draw(plan))
+  }
+}
+
+// The elements of a group, which are each on a line.
+fn elements_of(svg: Str, id: Str) -> List<Text> {
+  rest = svg.cut_text("<g id=\"{id}\"").1 else panic("the sheet has no {id}")
+  rest.cut_text("</g>").0.lines()[1..].map(line => line.replace("'", "\""))
+}
+
+fn attribute(element: Str, name: Str) -> Text {
+  rest = element.cut_text(" {name}=\"").1 else panic("{element} has no {name}")
+  "{rest.cut('"').0}"
+}
+
+fn number(element: Str, name: Str) -> F64 {
+  attribute(element, name).to_float() else panic("{name} isn't a number")
+}
+
+fn content(element: Str) -> Text { "{(element.cut('>').1 else "").cut('<').0}" }
+
+const path_separators = ascii_set("MHVLz ")
+
+// The numbers of each stroke of a path.
+fn strokes_of(element: Str) -> List<List<F64>> {
+  attribute(element, "d").split('M').list()[1..].map(stroke => {
+    stroke.split_in(path_separators).filter_map(word => word.to_float())
+  })
+}
+
+// The size of the cloth as it's drawn.
+fn drawn_size(svg: Str) -> (F64, F64) {
+  inner = svg.lines().first_where(line => line.starts_with("<svg width")) else panic("no cloth")
+  (number(inner, "width"), number(inner, "height"))
+}
+
+test "each pixel of a part is filled once with that part's paint, and no other pixel is" {
+  set_time_limit(120s)
+  for_drawn_sheets((sample, plan, svg) => {
+    view = plan.cloth.view
+    expect svg.contains("viewBox=\"0 0 {view.width} {view.height}\"")
+    var filled = Map<(Int, Int), Text>()
+    for element in elements_of(svg, "parts") {
+      for box in strokes_of(element) {
+        [left, top, right, bottom, back] =
+          box.map(at => at.to_int() else panic("it's whole")) else panic("a box has five numbers")
+        expect back == left
+        for row in top..bottom {
+          for column in left..right {
+            expect not filled.has((column, row))
+            filled[(column, row)] = attribute(element, "fill")
+          }
+        }
+      }
+    }
+
+    for row in 0..view.height {
+      for column in 0..view.width {
+        dot = sample.dot(column, row)
+        side = 2 * view.width * plan.cloth.side.units
+        square = cloth.Square {
+          across: dot.x * plan.cloth.width.units / side,
+          up: dot.y * plan.cloth.width.units / side,
+        }
+
+        coat = plan.coats.first_where(
+          it => it.part.square == square and plan.paints[it.paint].kind.name == dot.kind
+        )
+        expect (coat is none) == (dot.kind == "neither")
+        expect filled.get((column, row)) == coat.map(it => chart.hex(plan.paints[it.paint].color))
+      }
+    }
+  })
+}
+
+test "the cloth and its grid are to scale, and each line has its meters clear of the next" {
+  set_time_limit(120s)
+  for_drawn_sheets((_, plan, svg) => {
+    (width, height) = drawn_size(svg)
+    view = plan.cloth.view
+    expect (width / height).is_near(F64(view.width) / F64(view.height), 1e-4)
+
+    per_meter = width / F64(plan.cloth.width)
+    lines = strokes_of(elements_of(svg, "grid")[1])
+    labels = elements_of(svg, "meters")
+    uprights = plan.cloth.squares_across() + 1
+    expect lines.size == uprights + plan.cloth.squares_up() + 1 and labels.size == lines.size + 1
+    for at, line in lines {
+      (step, drawn, length, axis, room) = if at < uprights {
+        (at, line[0], width, "x", 43.0)
+      } else {
+        (at - uprights, height - line[1], height, "y", 13.0)
+      }
+
+      meters = min(F64(step) * F64(plan.cloth.side), length / per_meter)
+      expect drawn.is_near(meters * per_meter, 0.02)
+      expect content(labels[at]).to_float() is some(label) and label.is_near(meters, 0.0051)
+      expect step == 0 or (number(labels[at], axis) - number(labels[at - 1], axis)).abs() > room
+    }
+  })
+}
