@@ -1,6 +1,8 @@
 // The plan of one picture: which paint goes on each part of each square of the cloth.
+import vectors { Vec2 }
 import ./chart { Chart }
 import ./cloth { Cloth, Pixel, SquareMeters }
+import ./disc
 import ./paints { Tolerance }
 import ./panorama { Panorama }
 import ./parts { Part, Reading }
@@ -17,6 +19,7 @@ pub type Plan {
   pub readonly paints: List<Reading>,
   pub readonly coats: List<Coat>,
   pub readonly skyline: List<Int>,  // In pixels from the bottom edge, for each column.
+  pub readonly sun_outline: List<List<Vec2<F64>>>,
 }
 
 pub fn Plan.of(
@@ -41,7 +44,8 @@ pub fn Plan.of(
   })
 
   skyline = parts.skyline(scene, picture.view, chart.shot.sun)
-  Plan { title: chart.title(), cloth, paints: chosen, coats, skyline }
+  sun_outline = disc.outline(scene, picture.view, chart.shot.sun)
+  Plan { title: chart.title(), cloth, paints: chosen, coats, skyline, sun_outline }
 }
 
 // How much of the cloth each paint covers.

@@ -18,7 +18,7 @@ const twilight_steps = 28
 const steps_per_haze = 0.6
 const haze_reach = 30_000.0
 
-const sun_radius = F64(0.267).to_radians()
+pub const sun_radius = F64(0.267).to_radians()
 const sun_edge_cosine = sun_radius.cos()
 const sun_disc_light = Spectrum.flat(1.0 / (pi * sun_radius * sun_radius))
 

@@ -51,6 +51,8 @@ pub fn draw(plan: Plan) -> Text {
     <svg width="{frame.width().to_fixed(3)}" height="{frame.height().to_fixed(3)}" viewBox="0 0 {view.width} {view.height}" preserveAspectRatio="none">
     <g id="parts" shape-rendering="crispEdges">
     {fills(plan)}</g>
+    {edged_line("skyline", skyline_path(plan), "#000", 1.5 / frame.scale)}
+    {edged_line("sun", sun_path(plan), "#c40", 1.5 / frame.scale)}
     </svg>
     {grid(frame)}</g>
     <g id="key" transform="translate({margin} {key_top})">
@@ -92,6 +94,28 @@ fn blocks_of(runs: [Run]) -> List<Block> {
   }
 
   blocks
+}
+
+// Steps along the top of every column's land.
+fn skyline_path(plan: Plan) -> Text {
+  var path = "", right = 0
+  for level in plan.skyline.chunks_by(height => height) {
+    y = plan.cloth.view.height - level[0]
+    path.add(if right == 0 { "M0 {y}" } else { "V{y}" })
+    right += level.size
+    path.add("H{right}")
+  }
+
+  path
+}
+
+fn sun_path(plan: Plan) -> Text {
+  var path = ""
+  for stroke in plan.sun_outline {
+    path.add("M{stroke.map(point => "{point.x.to_fixed(3)} {point.y.to_fixed(3)}").join("L")}")
+  }
+
+  path
 }
 
 // A line with a white edge, which shows on any paint.

@@ -1,5 +1,6 @@
 // These tests read back what a sheet shows.
 import random
+import ./disc
 import ./plan_model { Sample }
 
 // Calls `check` with drawn plans, and their sheets.
@@ -107,5 +108,25 @@ test "the cloth and its grid are to scale, and each line has its meters clear of
       expect content(labels[at]).to_float() is some(label) and label.is_near(meters, 0.0051)
       expect step == 0 or (number(labels[at], axis) - number(labels[at - 1], axis)).abs() > room
     }
+  })
+}
+
+test "the skyline is drawn for every column, and the sun's outline where it was found" {
+  set_time_limit(120s)
+  for_drawn_sheets((sample, plan, svg) => {
+    // After its start, the path has where each level stretch ends, and then the next one's height.
+    [steps] = strokes_of(elements_of(svg, "skyline")[1]) else panic("it's one stroke")
+    var heights = List<F64>()
+    for step in steps[1..].chunks(2) {
+      while F64(heights.size) < step[1] { heights.push(F64(plan.cloth.view.height) - step[0]) }
+    }
+
+    expect steps[0] == 0.0
+    expect heights
+      == List.filled_by(plan.cloth.view.width, column => F64(sample.skyline_at(column)))
+
+    found = disc.outline(sample.scene, plan.cloth.view, sample.chart.shot.sun)
+    expect strokes_of(elements_of(svg, "sun")[1])
+      == found.map(stroke => stroke.flat_map(point => [point.x.round_to(3), point.y.round_to(3)]))
   })
 }

@@ -1,4 +1,5 @@
 // The part of the world that a panorama shows. Each pixel covers the same angle, across and up.
+import vectors { Vec2, vec2 }
 import ./planet { Direction }
 
 pub const max_side = 20_000
@@ -20,6 +21,24 @@ pub fn View.of(width: Side, sweep: Sweep, bottom: Elevation, top: Elevation) -> 
 // `x` and `y` are in pixels, from the picture's top left corner.
 pub fn View.direction(self, x: F64, y: F64) -> Direction {
   planet.direction(@elevation(y), (x - F64(@width) / 2.0) * @pixel_angle)
+}
+
+// The reverse of `direction`. The place may be outside the picture.
+pub fn View.place_of(self, look: Direction) -> Vec2<F64> {
+  bearing = look.x.atan2(look.y).to_degrees()
+  elevation = look.z.atan2(look.xy().length()).to_degrees()
+  vec2(F64(@width) / 2.0 + bearing / @pixel_angle, (@top - elevation) / @pixel_angle)
+}
+
+// Takes the places of two neighboring directions. It's false if they're both beyond one edge, or
+// are on opposite sides of the seam behind the painter.
+pub fn View.may_show_line(self, from: Vec2<F64>, to: Vec2<F64>) -> Bool {
+  (least, most) = (from.min(to), from.max(to))
+  most.x >= 0.0
+    and least.x <= F64(@width)
+    and most.y >= 0.0
+    and least.y <= F64(@height)
+    and (most.x - least.x) * @pixel_angle < 180.0
 }
 
 fn View.elevation(self, y: F64) -> F64 { @top - y * @pixel_angle }

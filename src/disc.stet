@@ -1,0 +1,38 @@
+// Outlines the sun's disc in a picture. It follows the rim itself, because a sketch's pixels can
+// miss the disc, and because a panorama stretches it near the zenith and splits it at the seam.
+import math { tau }
+import vectors { Vec2, vec3 }
+import ./planet { Direction }
+import ./scene { Scene, sun_radius }
+import ./view { View }
+
+// Each piece of the rim is about a thousandth of the narrowest picture.
+const rim_pieces = 1440
+
+// Returns the stretches of the rim that the land doesn't hide, in pixels from the top left. One may
+// end just outside the picture.
+pub fn outline(scene: Scene, view: View, sun: Direction) -> List<List<Vec2<F64>>> {
+  rim = List.filled_by(rim_pieces + 1, at => on_rim(sun, tau * F64(at) / F64(rim_pieces)))
+  var strokes = List<List<Vec2<F64>>>()
+  for at in 0..rim_pieces {
+    ends = [rim[at], rim[at + 1]]
+    if ends.any(look => scene.surface_toward(look, sun) is :ridge | :ground) { continue }
+
+    (from, to) = (view.place_of(ends[0]), view.place_of(ends[1]))
+    if not view.may_show_line(from, to) { continue }
+    if edit strokes.last() is some(stroke) and stroke.last() == from {
+      stroke.push(to)
+    } else {
+      strokes.push([from, to])
+    }
+  }
+
+  strokes
+}
+
+fn on_rim(sun: Direction, turn: F64) -> Direction {
+  bearing = sun.x.atan2(sun.y)
+  rightward = vec3(bearing.cos(), -bearing.sin(), 0.0)
+  outward = rightward * turn.cos() + rightward.cross(sun) * turn.sin()
+  sun * sun_radius.cos() + outward * sun_radius.sin()
+}
