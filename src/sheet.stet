@@ -1,28 +1,35 @@
 // Draws a plan as an SVG sheet to carry to the cloth, with a key of its paints below.
 import markup
+import vectors { Vec2, vec2 }
 import ./chart
 import ./cloth { Block, Cloth, Meters }
-import ./parts { Run }
+import ./numbering
+import ./parts { Kind, Run }
 import ./plan { Plan }
 
 const margin = 80
 const header_height = 140
 const least_width = 760
 
-// The cloth is drawn at least this long, and its squares at least this wide.
+// The cloth is drawn at least this long, and longer if its squares need the room for their numbers.
 const least_cloth_length = 1000.0
-const least_square_side = 50.0
+const digit_width = 9
+const number_padding = 5
+const number_height = 16.0
 
 const key_entry_width = 280
 const key_entry_height = 28
 
 // The cloth on the sheet, where `scale` is the length of one of the picture's pixels.
-type Frame { cloth: Cloth, scale: F64 }
+type Frame { cloth: Cloth, scale: F64, number_size: Vec2<F64> }
 
-fn Frame.of(cloth: Cloth) -> Frame {
+fn Frame.of(plan: Plan) -> Frame {
+  cloth = plan.cloth
+  number_size = vec2(F64(digit_width * "{plan.paints.size}".size + number_padding), number_height)
+  least_square_side = max(number_size.x, numbering.lines_per_square * number_size.y)
   longer_side = F64(max(cloth.view.width, cloth.view.height))
   scale = max(least_cloth_length / longer_side, least_square_side / cloth.pixels_in(cloth.side))
-  Frame { cloth, scale }
+  Frame { cloth, scale, number_size }
 }
 
 fn Frame.width(self) -> F64 { F64(@cloth.view.width) * @scale }
@@ -34,7 +41,7 @@ fn Frame.length_of(self, length: Meters) -> F64 { @cloth.pixels_in(length) * @sc
 fn whole(length: F64) -> Int { length.ceil().to_int() else panic("a length is a number") }
 
 pub fn draw(plan: Plan) -> Text {
-  frame = Frame.of(plan.cloth)
+  frame = Frame.of(plan)
   width = max(least_width, whole(frame.width()) + 2 * margin)
   key_top = header_height + whole(frame.height()) + 60
   key_rows = plan.paints.size.ceil_div((width - 2 * margin) / key_entry_width)
@@ -47,6 +54,7 @@ pub fn draw(plan: Plan) -> Text {
     <rect width="{width}" height="{height}" fill="#fff"/>
     <text x="{margin}" y="40" font-size="22">{plan.title}</text>
     <text x="{margin}" y="62">{plan.heading()}</text>
+    <text x="{margin}" y="80" fill="#666">Black numbers are sky, white ones are land, and any red outline is the sun.</text>
     <g transform="translate({margin} {header_height})">
     <svg width="{frame.width().to_fixed(3)}" height="{frame.height().to_fixed(3)}" viewBox="0 0 {view.width} {view.height}" preserveAspectRatio="none">
     <g id="parts" shape-rendering="crispEdges">
@@ -54,7 +62,9 @@ pub fn draw(plan: Plan) -> Text {
     {edged_line("skyline", skyline_path(plan), "#000", 1.5 / frame.scale)}
     {edged_line("sun", sun_path(plan), "#c40", 1.5 / frame.scale)}
     </svg>
-    {grid(frame)}</g>
+    {grid(frame)}<g id="numbers" font-weight="bold" text-anchor="middle" stroke-width="3" stroke-linejoin="round" paint-order="stroke">
+    {numbers(plan, frame)}</g>
+    </g>
     <g id="key" transform="translate({margin} {key_top})">
     {key(plan, key_rows)}</g>
     """
@@ -173,6 +183,30 @@ fn marks(frame: Frame, squares: Int, pixels: Int, room: F64) -> List<Mark> {
   edge = F64(pixels) * frame.scale
   label_at = max(edge, lines[squares - 1].label_at + room)
   lines + [Mark { line_at: edge, label: frame.cloth.length_of(pixels).text(), label_at }]
+}
+
+// Each number has an edge that contrasts with it, so it can be read on any paint. The two kinds are
+// opposite, because a sliver of a part can't hold all of its number.
+table inks(kind: Kind) -> (Str, Str) {
+  :sky  => ("#000", "#fff")
+  :land => ("#fff", "#000")
+}
+
+fn numbers(plan: Plan, frame: Frame) -> List<Html> {
+  var texts = List<Html>()
+  for coats in plan.coats.chunks_by(coat => coat.part.square) {
+    places =
+      numbering.place(plan.cloth, coats.map(coat => coat.part), frame.number_size / frame.scale)
+    for at, coat in coats {
+      (ink, edge) = inks(coat.part.reading.kind)
+      baseline = places[at] * frame.scale + vec2(0.0, 4.5)
+      texts.push(
+        "<text x='{baseline.x.to_fixed(1)}' y='{baseline.y.to_fixed(1)}' fill='{ink}' stroke='{edge}'>{coat.number()}</text>\n"
+      )
+    }
+  }
+
+  texts
 }
 
 // The paints go down each column in turn.

@@ -130,3 +130,33 @@ test "the skyline is drawn for every column, and the sun's outline where it was 
       == found.map(stroke => stroke.flat_map(point => [point.x.round_to(3), point.y.round_to(3)]))
   })
 }
+
+test "each part has its number in its square, clear of all the others, and on the part if that's large" {
+  set_time_limit(120s)
+  for_drawn_sheets((_, plan, svg) => {
+    (width, height) = drawn_size(svg)
+    scale = width / F64(plan.cloth.view.width)
+    side = width * F64(plan.cloth.side) / F64(plan.cloth.width)
+    texts = elements_of(svg, "numbers")
+    middles = texts.map(text => (number(text, "x"), number(text, "y") - 4.5))
+    expect texts.map(text => content(text)) == plan.coats.map(coat => "{coat.paint + 1}")
+    for at, coat in plan.coats {
+      (x, y) = middles[at]
+      part = coat.part
+      expect attribute(texts[at], "fill") == if part.reading.kind == :sky { "#000" } else { "#fff" }
+      expect (x / side).to_int() == part.square.across
+        and ((height - y) / side).to_int() == part.square.up
+      expect x < width + 30.0 and y > -45.0
+
+      // A bold digit of 13 pixels is about 9 wide and 10 high.
+      room = 9.0 * F64("{plan.paints.size}".size)
+      expect middles[..at].all(other => (other.0 - x).abs() > room or (other.1 - y).abs() > 15.0)
+      if F64(part.pixel_count()) * scale * scale > 0.7 * side * side {
+        expect part.runs.any(run => {
+          F64(run.left) <= x / scale <= F64(run.right)
+            and F64(run.row) <= y / scale <= F64(run.row + 1)
+        })
+      }
+    }
+  })
+}
