@@ -193,10 +193,15 @@ table inks(kind: Kind) -> (Str, Str) {
 }
 
 fn numbers(plan: Plan, frame: Frame) -> List<Html> {
+  sun_outline = plan.sun_outline.flat_map(stroke => stroke)
   var texts = List<Html>()
   for coats in plan.coats.chunks_by(coat => coat.part.square) {
-    places =
-      numbering.place(plan.cloth, coats.map(coat => coat.part), frame.number_size / frame.scale)
+    places = numbering.place(
+      plan.cloth,
+      coats.map(coat => coat.part),
+      frame.number_size / frame.scale,
+      sun_outline,
+    )
     for at, coat in coats {
       (ink, edge) = inks(coat.part.reading.kind)
       baseline = places[at] * frame.scale + vec2(0.0, 4.5)

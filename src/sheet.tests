@@ -1,7 +1,12 @@
 // These tests read back what a sheet shows.
 import random
 import ./disc
+import ./fog { Fog }
 import ./plan_model { Sample }
+import ./profile
+import ./ridge { Ridge }
+import ./scene { Scene }
+import ./view { View }
 
 // Calls `check` with drawn plans, and their sheets.
 fn for_drawn_sheets(check: fn(Sample, Plan, Str)) {
@@ -159,4 +164,16 @@ test "each part has its number in its square, clear of all the others, and on th
       }
     }
   })
+}
+
+test "a number doesn't hide a sun that the picture's pixels have missed" {
+  crest = profile.parse("-5000 100\n5000 100") catch _ { panic("the profile is valid") }
+  scene = Scene.new(500.0, Ridge.new(crest, 5_000.0), Fog { height: 0.0 }, 1.0)
+  view = View.of(10, 80.0, 5.0, 85.0) else panic("it has 10 rows")
+  plan = Sample.of(scene, view, 45.5, 0.8).plan(Cloth.of(view, 1, 1), 12)
+  expect plan.coats[0].part.pixel_count() == 100 and not plan.sun_outline.is_empty()
+
+  // The sun is 10 to the right of the middle, and 6 above.
+  [text] = elements_of(draw(plan), "numbers") else panic("there's one part")
+  expect (number(text, "x") - 510.0).abs() > 20.0 or (number(text, "y") - 494.0).abs() > 20.0
 }
