@@ -42,6 +42,12 @@ spec fn is_view_of(options: Options, view: View) -> Bool {
     and identical(view, asked)
 }
 
+spec fn is_cloth_of(options: Options, cloth: Cloth) -> Bool {
+  is_view_of(options, cloth.view)
+    and options.cloth == cloth.width
+    and cloth.side == (options.grid else 0.5)
+}
+
 fn run(options: Options) {
   // Every picture of a series is rendered with the same exposure, unless the painter asks
   // otherwise.
@@ -70,18 +76,34 @@ fn run(options: Options) {
       and identical(shot.sun, planet.direction(shot.sun_angle, options.sun_bearing))
   }
 
-  // All that's saved is the picture that was just rendered, or the card of the chart made from it.
+  // Each plan is of the picture that was just rendered and its chart, on the cloth that she asked
+  // for.
+  claim before Plan.of(scene, picture, paints, cloth, tolerance) {
+    last panorama.render returned rendered
+      and last Chart.of(picture: rendered) returned charted
+      and identical(picture, rendered)
+      and identical(paints, charted)
+      and is_scene_of(options, scene)
+      and is_cloth_of(options, cloth)
+      and tolerance == (options.tolerance else 12)
+  }
+
+  // All that's saved is the picture that was just rendered, the card of the chart made from it, or
+  // the sheet of its plan.
   claim never uses files except [files.read, io.make_folders, io.save]
   claim before io.save(_, bytes) {
     last panorama.render returned picture
       and last Chart.of(picture: picture) returned paints
-      and (bytes == picture.to_ppm() or bytes == card.draw(paints).bytes)
+      and (bytes == picture.to_ppm()
+        or bytes == card.draw(paints).bytes
+        or (last Plan.of(picture: picture) returned layout and bytes == sheet.draw(layout).bytes))
   }
 
   // No angle is skipped, and after a mistake nothing has been written.
   claim if succeeds {
     panorama.render.calls.size == options.sun.angles.size
-      and io.save.calls.size == 2 * options.sun.angles.size
+      and Plan.of.calls.size == (if options.cloth is none { 0 } else { options.sun.angles.size })
+      and io.save.calls.size == 2 * options.sun.angles.size + Plan.of.calls.size
   }
 
   claim if fails Mistake(_) { io.make_folders never called and io.save never called }
