@@ -19,6 +19,15 @@ pub type Chart {
   pub readonly swatches: List<Swatch>,
 }
 
+// Whether each color is a pixel of that picture which shows nothing but sky.
+pub spec fn Chart.is_of(self, scene: Scene, picture: Panorama) -> Bool {
+  identical(@view, picture.view) and 0 <= @column < @view.width and every swatch in @swatches {
+    0 <= swatch.row < @view.height
+      and swatch.color == picture.pixels[swatch.row * @view.width + @column]
+      and panorama.surface_filling(scene, @view, @shot.sun, @column, swatch.row) is some(:sky)
+  }
+}
+
 // The rows in which this column shows nothing but sky, from the top down.
 pub fn sky_rows(scene: Scene, view: View, sun: Direction, column: Int) -> List<Int> {
   claim every row in result {

@@ -88,6 +88,10 @@ pub fn surface_filling(
   column: Int,
   row: Int,
 ) -> Surface? {
+  claim if result is some(surface) {
+    surface == scene.surface_toward(view.direction(F64(column) + 0.5, F64(row) + 0.5), sun)
+  }
+
   middle = scene.surface_toward(view.direction(F64(column) + 0.5, F64(row) + 0.5), sun)
   for (x, y) in [(column, row), (column + 1, row), (column, row + 1), (column + 1, row + 1)] {
     if scene.surface_toward(view.direction(F64(x), F64(y)), sun) != middle { return none }

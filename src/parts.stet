@@ -27,8 +27,47 @@ pub data Part { square: Square, runs: List<Run>, reading: Reading }
 
 pub fn Part.pixel_count(self) -> Int { @runs.sum(run => run.right - run.left) }
 
+spec fn is_wholly(
+  kind: Kind,
+  scene: Scene,
+  view: View,
+  sun: Direction,
+  column: Int,
+  row: Int,
+) -> Bool {
+  filling = panorama.surface_filling(scene, view, sun, column, row)
+  panorama.surface_filling(scene, view, sun, column, row) returns _
+    and if kind == :sky { filling is some(:sky) } else { filling is some(:ridge | :ground) }
+}
+
+// Whether the picture has this color at this pixel, and the pixel is wholly of this kind.
+pub spec fn Reading.is_in(self, scene: Scene, sun: Direction, picture: Panorama) -> Bool {
+  0 <= @pixel.column < picture.view.width
+    and 0 <= @pixel.row < picture.view.height
+    and @color == picture.pixels[@pixel.row * picture.view.width + @pixel.column]
+    and is_wholly(@kind, scene, picture.view, sun, @pixel.column, @pixel.row)
+}
+
+spec fn Run.has(self, pixel: Pixel) -> Bool { pixel.row == @row and @left <= pixel.column < @right }
+
+spec fn Run.is_in(self, scene: Scene, view: View, sun: Direction) -> Bool {
+  @left < @right
+    and every column in @left..@right { is_wholly(@kind, scene, view, sun, column, @row) }
+}
+
+// Whether the part was read at one of its own pixels, and they're all wholly of the reading's kind.
+pub spec fn Part.is_in(self, scene: Scene, sun: Direction, picture: Panorama) -> Bool {
+  @reading.is_in(scene, sun, picture)
+    and any run in @runs { run.has(@reading.pixel) }
+    and every run in @runs {
+      run.kind == @reading.kind and run.is_in(scene, picture.view, sun)
+    }
+}
+
 // The parts are in the order of their squares, with a square's sky before its land.
 pub fn find(scene: Scene, sun: Direction, picture: Panorama, cloth: Cloth) -> List<Part> {
+  claim every part in result { part.is_in(scene, sun, picture) }
+
   by_square = parallel.map(cloth.squares(), square => parts_of(scene, sun, picture, cloth, square))
   by_square.flat_map(parts => parts)
 }
@@ -40,6 +79,8 @@ fn parts_of(
   cloth: Cloth,
   square: Square,
 ) -> List<Part> {
+  claim every part in result { part.is_in(scene, sun, picture) }
+
   all_runs = runs_in(scene, picture.view, sun, cloth.pixels_of(square))
   var parts = List<Part>()
   for kind in Kind.all {
@@ -53,6 +94,8 @@ fn parts_of(
 }
 
 fn runs_in(scene: Scene, view: View, sun: Direction, block: Block) -> List<Run> {
+  claim every run in result { run.is_in(scene, view, sun) }
+
   var runs = List<Run>()
   for row in block.top..block.bottom {
     for column in block.left..block.right {
@@ -74,6 +117,12 @@ fn runs_in(scene: Scene, view: View, sun: Direction, block: Block) -> List<Run> 
 // Of pixels that are equally near the square's middle, the first is the highest and then the
 // leftmost.
 fn most_central(cloth: Cloth, square: Square, runs: [Run]) -> Pixel? {
+  proved require every run in runs { run.left < run.right }
+
+  claim if result is some(pixel) {
+    any run in runs { run.has(pixel) }
+  }
+
   first = try runs.first()
   var best = Pixel { column: first.left, row: first.row }
   for run in runs {

@@ -6,7 +6,7 @@ import ./disc
 import ./paints { Tolerance }
 import ./panorama { Panorama }
 import ./parts { Part, Reading }
-import ./scene { Scene }
+import ./scene { Scene, Surface }
 
 // A part, and the position of its paint among the plan's.
 pub data Coat { part: Part, paint: Int }
@@ -22,6 +22,20 @@ pub type Plan {
   pub readonly sun_outline: List<List<Vec2<F64>>>,
 }
 
+// What the pixel's middle shows, in the chart's picture.
+spec fn seen_at(scene: Scene, chart: Chart, column: Int, row: Int) -> Surface {
+  scene.surface_toward(chart.view.direction(F64(column) + 0.5, F64(row) + 0.5), chart.shot.sun)
+}
+
+spec fn may_go_on(paint: Reading, part: Part, scene: Scene, chart: Chart) -> Bool {
+  every run in part.runs {
+    every column in run.left..run.right {
+      seen = seen_at(scene, chart, column, run.row)
+      if paint.kind == :sky { seen == :sky } else { seen is :ridge | :ground }
+    }
+  }
+}
+
 pub fn Plan.of(
   scene: Scene,
   picture: Panorama,
@@ -29,6 +43,34 @@ pub fn Plan.of(
   cloth: Cloth,
   tolerance: Tolerance,
 ) -> Plan {
+  proved require chart.is_of(scene, picture)
+
+  // Every paint is really in the picture, at a pixel that's wholly of the paint's kind.
+  claim every paint in result.paints { paint.is_in(scene, chart.shot.sun, picture) }
+
+  // Every part's paint is of its kind, and near enough to the picture where the part was read.
+  claim every coat in result.coats {
+    coat.part.is_in(scene, chart.shot.sun, picture)
+      and result.paints.get(coat.paint) is some(paint)
+      and paints.matches(paint, coat.part.reading, tolerance)
+  }
+
+  // No paint comes from the sun's disc, and no pixel gets a paint of the wrong kind.
+  claim every paint in result.paints {
+    seen_at(scene, chart, paint.pixel.column, paint.pixel.row) != :sun
+  }
+
+  claim every coat in result.coats {
+    may_go_on(result.paints[coat.paint], coat.part, scene, chart)
+  }
+
+  // The chart's colors keep their order, as the first paints.
+  claim every at, swatch in chart.swatches {
+    result.paints.get(at) is some(paint) and paint.kind == :sky and paint.color == swatch.color
+  }
+
+  claim identical(result.cloth, cloth)
+
   charted = chart.swatches.map(swatch => {
     Reading {
       kind: :sky,
@@ -40,7 +82,11 @@ pub fn Plan.of(
   found = parts.find(scene, chart.shot.sun, picture, cloth)
   chosen = paints.choose(charted, found.map(part => part.reading), tolerance)
   coats = found.map(part => {
-    Coat { part, paint: paints.nearest(chosen, part.reading) else panic("every part has a paint") }
+    paint = paints.nearest(chosen, part.reading) else panic("every part has a paint")
+    prove part.is_in(scene, chart.shot.sun, picture)
+    prove chosen[paint].kind == part.reading.kind
+    prove may_go_on(chosen[paint], part, scene, chart)
+    Coat { part, paint }
   })
 
   skyline = parts.skyline(scene, picture.view, chart.shot.sun)
