@@ -57,16 +57,35 @@ spec fn Run.is_in(self, scene: Scene, view: View, sun: Direction) -> Bool {
 
 // Whether the part was read at one of its own pixels, and they're all wholly of the reading's kind.
 pub spec fn Part.is_in(self, scene: Scene, sun: Direction, picture: Panorama) -> Bool {
-  @reading.is_in(scene, sun, picture)
-    and any run in @runs { run.has(@reading.pixel) }
-    and every run in @runs {
-      run.kind == @reading.kind and run.is_in(scene, picture.view, sun)
-    }
+  @reading.is_in(scene, sun, picture) and @has(@reading.pixel) and every run in @runs {
+    run.kind == @reading.kind and run.is_in(scene, picture.view, sun)
+  }
+}
+
+// Whether the pixel is in the block, and is wholly sky or wholly land.
+spec fn needs_paint(pixel: Pixel, block: Block, scene: Scene, view: View, sun: Direction) -> Bool {
+  block.left <= pixel.column < block.right
+    and block.top <= pixel.row < block.bottom
+    and panorama.surface_filling(scene, view, sun, pixel.column, pixel.row)
+      is some(:sky | :ridge | :ground)
+}
+
+spec fn Part.has(self, pixel: Pixel) -> Bool {
+  any run in @runs { run.has(pixel) }
 }
 
 // The parts are in the order of their squares, with a square's sky before its land.
 pub fn find(scene: Scene, sun: Direction, picture: Panorama, cloth: Cloth) -> List<Part> {
   claim every part in result { part.is_in(scene, sun, picture) }
+
+  // No sky or land is left out of its square's parts.
+  claim every square in cloth.squares() {
+    every pixel: Pixel {
+      if needs_paint(pixel, cloth.pixels_of(square), scene, picture.view, sun) {
+        any part in result { part.square == square and part.has(pixel) }
+      }
+    }
+  }
 
   by_square = parallel.map(cloth.squares(), square => parts_of(scene, sun, picture, cloth, square))
   by_square.flat_map(parts => parts)
@@ -80,10 +99,21 @@ fn parts_of(
   square: Square,
 ) -> List<Part> {
   claim every part in result { part.is_in(scene, sun, picture) }
+  claim every pixel: Pixel {
+    if needs_paint(pixel, cloth.pixels_of(square), scene, picture.view, sun) {
+      any part in result { part.square == square and part.has(pixel) }
+    }
+  }
 
   all_runs = runs_in(scene, picture.view, sun, cloth.pixels_of(square))
   var parts = List<Part>()
-  for kind in Kind.all {
+  for done, kind in Kind.all {
+    invariant every run in all_runs {
+      if Int(run.kind) < done {
+        any part in parts { part.square == square and part.runs.has(run) }
+      }
+    }
+
     runs = all_runs.filter(run => run.kind == kind)
     pixel = most_central(cloth, square, runs) else continue
     reading = Reading { kind, pixel, color: picture.color_at(pixel.column, pixel.row) }
@@ -95,10 +125,28 @@ fn parts_of(
 
 fn runs_in(scene: Scene, view: View, sun: Direction, block: Block) -> List<Run> {
   claim every run in result { run.is_in(scene, view, sun) }
+  claim every pixel: Pixel {
+    if needs_paint(pixel, block, scene, view, sun) {
+      any run in result { run.has(pixel) }
+    }
+  }
 
   var runs = List<Run>()
   for row in block.top..block.bottom {
+    invariant every pixel: Pixel {
+      if needs_paint(pixel, block, scene, view, sun) and pixel.row < row {
+        any run in runs { run.has(pixel) }
+      }
+    }
+
     for column in block.left..block.right {
+      invariant every pixel: Pixel {
+        if needs_paint(pixel, block, scene, view, sun)
+            and (pixel.row, pixel.column) < (row, column) {
+          any run in runs { run.has(pixel) }
+        }
+      }
+
       kind = kind_of(panorama.surface_filling(scene, view, sun, column, row)) else continue
       if edit runs.last() is some(run)
           and run.kind == kind
@@ -119,6 +167,7 @@ fn runs_in(scene: Scene, view: View, sun: Direction, block: Block) -> List<Run> 
 fn most_central(cloth: Cloth, square: Square, runs: [Run]) -> Pixel? {
   proved require every run in runs { run.left < run.right }
 
+  claim (result is none) == runs.is_empty()
   claim if result is some(pixel) {
     any run in runs { run.has(pixel) }
   }

@@ -64,6 +64,9 @@ pub fn Plan.of(
     may_go_on(result.paints[coat.paint], coat.part, scene, chart)
   }
 
+  // No sky or land is left without a paint.
+  claim result.coats.map(coat => coat.part) == parts.find(scene, chart.shot.sun, picture, cloth)
+
   // The chart's colors keep their order, as the first paints.
   claim every at, swatch in chart.swatches {
     result.paints.get(at) is some(paint) and paint.kind == :sky and paint.color == swatch.color
