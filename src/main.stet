@@ -60,6 +60,21 @@ fn run(options: Options) {
     if options.exposure is :fixed(asked) { exposure == asked }
   }
 
+  // The exposures come from the scene, the view and the suns alone, so a plan can't change them.
+  claim before series.plan(scene, view, angles, bearing, exposing) {
+    is_scene_of(options, scene)
+      and is_view_of(options, view)
+      and identical(angles, options.sun.angles[..])
+      and identical(bearing, options.sun_bearing)
+      and exposing == options.exposure
+  }
+
+  claim before panorama.render(_, _, _, exposure) {
+    last series.plan returned shots
+      and shots.get(panorama.render.calls.size) is some(shot)
+      and exposure == shot.exposure
+  }
+
   // Each picture is of the scene and the view that the painter asked for, and the next of her suns.
   claim before panorama.render(scene, view, sun, _) {
     is_scene_of(options, scene)
