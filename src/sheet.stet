@@ -71,9 +71,10 @@ pub fn draw(plan: Plan) -> Text {
 
   // Without the style, a browser would crop the sheet when it's printed. An Html can't hold one
   // inside an svg, so this outer part is plain text.
+  page = if width > height { "landscape" } else { "portrait" }
   """
     <svg xmlns="http://www.w3.org/2000/svg" width="{width}" height="{height}" viewBox="0 0 {width} {height}" font-family="sans-serif" font-size="13" fill="#222">
-    <style>@media print \{ :root \{ width: 100%; height: 100% } }</style>
+    <style>@page \{ size: {page} } @media print \{ :root \{ width: 100%; height: 100% } }</style>
     {drawing.xml()}
     </svg>
 

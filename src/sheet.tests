@@ -177,3 +177,13 @@ test "a number doesn't hide a sun that the picture's pixels have missed" {
   [text] = elements_of(draw(plan), "numbers") else panic("there's one part")
   expect (number(text, "x") - 510.0).abs() > 20.0 or (number(text, "y") - 494.0).abs() > 20.0
 }
+
+test "the printed page is turned to suit the sheet, so that its numbers are as large as they can be" {
+  crest = profile.parse("-5000 100\n5000 100") catch _ { panic("the profile is valid") }
+  scene = Scene.new(500.0, Ridge.new(crest, 5_000.0), Fog { height: 0.0 }, 1.0)
+  for (top, page) in [(20.0, "landscape"), (80.0, "portrait")] {
+    view = View.of(10, 40.0, 0.0, top) else panic("it has rows")
+    plan = Sample.of(scene, view, 10.0, 0.0).plan(Cloth.of(view, 1, 1), 12)
+    expect draw(plan).contains("@page \{ size: {page} }")
+  }
+}
