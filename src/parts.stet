@@ -20,7 +20,7 @@ table kind_of(filling: Surface?) -> Kind? {
 pub data Reading { kind: Kind, pixel: Pixel, color: Color }
 
 // Neighboring pixels of one row and one kind, which stop short of `right`.
-pub data Run { kind: Kind, row: Int, left: Int, right: Int }
+pub data Run { kind: Kind, row: Int, left: Int, right: Int } where left < right
 
 // A square's sky, or its land. The runs go row by row, from the top left.
 pub data Part { square: Square, runs: List<Run>, reading: Reading }
@@ -48,16 +48,19 @@ pub spec fn Reading.is_in(self, scene: Scene, sun: Direction, picture: Panorama)
     and is_wholly(@kind, scene, picture.view, sun, @pixel.column, @pixel.row)
 }
 
-spec fn Run.has(self, pixel: Pixel) -> Bool { pixel.row == @row and @left <= pixel.column < @right }
+spec fn any_has(runs: [Run], pixel: Pixel) -> Bool {
+  any run in runs {
+    pixel.row == run.row and run.left <= pixel.column < run.right
+  }
+}
 
 spec fn Run.is_in(self, scene: Scene, view: View, sun: Direction) -> Bool {
-  @left < @right
-    and every column in @left..@right { is_wholly(@kind, scene, view, sun, column, @row) }
+  every column in @left..@right { is_wholly(@kind, scene, view, sun, column, @row) }
 }
 
 // Whether the part was read at one of its own pixels, and they're all wholly of the reading's kind.
 pub spec fn Part.is_in(self, scene: Scene, sun: Direction, picture: Panorama) -> Bool {
-  @reading.is_in(scene, sun, picture) and @has(@reading.pixel) and every run in @runs {
+  @reading.is_in(scene, sun, picture) and any_has(@runs, @reading.pixel) and every run in @runs {
     run.kind == @reading.kind and run.is_in(scene, picture.view, sun)
   }
 }
@@ -70,10 +73,6 @@ spec fn needs_paint(pixel: Pixel, block: Block, scene: Scene, view: View, sun: D
       is some(:sky | :ridge | :ground)
 }
 
-spec fn Part.has(self, pixel: Pixel) -> Bool {
-  any run in @runs { run.has(pixel) }
-}
-
 // The parts are in the order of their squares, with a square's sky before its land.
 pub fn find(scene: Scene, sun: Direction, picture: Panorama, cloth: Cloth) -> List<Part> {
   claim every part in result { part.is_in(scene, sun, picture) }
@@ -82,7 +81,7 @@ pub fn find(scene: Scene, sun: Direction, picture: Panorama, cloth: Cloth) -> Li
   claim every square in cloth.squares() {
     every pixel: Pixel {
       if needs_paint(pixel, cloth.pixels_of(square), scene, picture.view, sun) {
-        any part in result { part.square == square and part.has(pixel) }
+        any part in result { part.square == square and any_has(part.runs, pixel) }
       }
     }
   }
@@ -101,7 +100,7 @@ fn parts_of(
   claim every part in result { part.is_in(scene, sun, picture) }
   claim every pixel: Pixel {
     if needs_paint(pixel, cloth.pixels_of(square), scene, picture.view, sun) {
-      any part in result { part.square == square and part.has(pixel) }
+      any part in result { part.square == square and any_has(part.runs, pixel) }
     }
   }
 
@@ -126,51 +125,54 @@ fn parts_of(
 fn runs_in(scene: Scene, view: View, sun: Direction, block: Block) -> List<Run> {
   claim every run in result { run.is_in(scene, view, sun) }
   claim every pixel: Pixel {
-    if needs_paint(pixel, block, scene, view, sun) {
-      any run in result { run.has(pixel) }
-    }
+    if needs_paint(pixel, block, scene, view, sun) { any_has(result, pixel) }
   }
 
   var runs = List<Run>()
   for row in block.top..block.bottom {
+    invariant every run in runs { run.is_in(scene, view, sun) }
     invariant every pixel: Pixel {
-      if needs_paint(pixel, block, scene, view, sun) and pixel.row < row {
-        any run in runs { run.has(pixel) }
-      }
+      if needs_paint(pixel, block, scene, view, sun) and pixel.row < row { any_has(runs, pixel) }
     }
 
     for column in block.left..block.right {
+      invariant every run in runs { run.is_in(scene, view, sun) }
       invariant every pixel: Pixel {
         if needs_paint(pixel, block, scene, view, sun)
             and (pixel.row, pixel.column) < (row, column) {
-          any run in runs { run.has(pixel) }
+          any_has(runs, pixel)
         }
       }
 
       kind = kind_of(panorama.surface_filling(scene, view, sun, column, row)) else continue
-      if edit runs.last() is some(run)
-          and run.kind == kind
-          and run.row == row
-          and run.right == column {
-        run.right += 1
-      } else {
-        runs.push(Run { kind, row, left: column, right: column + 1 })
-      }
+      add_pixel(edit runs, kind, Pixel { column, row })
     }
   }
 
   runs
 }
 
+// Lengthens the last run if the pixel continues it, and otherwise starts a new one.
+fn add_pixel(edit runs: List<Run>, kind: Kind, added: Pixel) {
+  claim every pixel: Pixel {
+    if pixel == added or any_has(old runs, pixel) { any_has(runs, pixel) }
+  }
+
+  if edit runs.last() is some(run)
+      and run.kind == kind
+      and run.row == added.row
+      and run.right == added.column {
+    run.right += 1
+  } else {
+    runs.push(Run { kind, row: added.row, left: added.column, right: added.column + 1 })
+  }
+}
+
 // Of pixels that are equally near the square's middle, the first is the highest and then the
 // leftmost.
 fn most_central(cloth: Cloth, square: Square, runs: [Run]) -> Pixel? {
-  proved require every run in runs { run.left < run.right }
-
   claim (result is none) == runs.is_empty()
-  claim if result is some(pixel) {
-    any run in runs { run.has(pixel) }
-  }
+  claim if result is some(pixel) { any_has(runs, pixel) }
 
   first = try runs.first()
   var best = Pixel { column: first.left, row: first.row }
