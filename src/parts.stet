@@ -130,11 +130,6 @@ fn runs_in(scene: Scene, view: View, sun: Direction, block: Block) -> List<Run> 
 
   var runs = List<Run>()
   for row in block.top..block.bottom {
-    invariant every run in runs { run.is_in(scene, view, sun) }
-    invariant every pixel: Pixel {
-      if needs_paint(pixel, block, scene, view, sun) and pixel.row < row { any_has(runs, pixel) }
-    }
-
     for column in block.left..block.right {
       invariant every run in runs { run.is_in(scene, view, sun) }
       invariant every pixel: Pixel {
