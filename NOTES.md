@@ -85,3 +85,9 @@ In a plan:
 - The skyline is the top of the highest pixel whose middle shows land, or 0. It's printed at each
   upright grid line and both edges, from the pixel column on the line, the right-hand one between
   two, and the last at the right edge.
+- On the sheet, pixels that belong to neither part stay white: the sun's disc, and a thin line where
+  the sky, the ridge and the ground meet. They count in no paint's area.
+- The sheet outlines the sun's true rim wherever the land doesn't hide it, even in thick fog or in a
+  sketch whose pixels miss the disc.
+- Sky's numbers are black and land's are white. The number of a sliver can spill over its square's
+  other part, or into the margin if the square is cut very short.

@@ -3,7 +3,8 @@
 `skies` shows a backdrop painter how the sky changes as the sun drops behind a ridge. It gathers the
 sunlight that's scattered along each ray through a curved atmosphere, with the ridge's shadow falling
 through the haze and the valley fog. For each sun angle it writes a panorama (PPM) and a paint chart
-(SVG), and prints the chart too.
+(SVG), and prints the chart too. Given the width of her cloth, it also plans all of it in numbered
+squares.
 
 ## Running it
 
@@ -48,6 +49,9 @@ straight ahead, and its meters above the valley floor. `#` begins a comment.
 | `--distance`, `--eye` | 10000, 900 | The meters to the ridge, and from the valley floor up to the painter |
 | `--width`, `--span` | 1600, 80 | The picture's width in pixels, and in degrees |
 | `--top`, `--bottom` | 26, -10 | The elevations of its edges, which also decide its height in pixels |
+| `--cloth` | no plan | The cloth's width, from 1 to 100 meters in whole centimeters. It asks for a plan of each picture |
+| `--grid` | 0.5 | A square's side, from 0.1 to 100 meters in whole centimeters. It has to be at least two pixels, and give at most 200 squares across and up |
+| `--match` | 12 | How far a paint may be from the picture in red, green or blue, from 0 to 255 levels. Like `--grid`, it needs `--cloth` |
 
 It exits with 2 for a mistake in the options or the profile, and with 1 if it can't write.
 
@@ -55,6 +59,39 @@ It exits with 2 for a mistake in the options or the profile, and with 1 if it ca
 estimated. Against following every bounce, the sky's green in the default haze is within 10% while
 the sun is up, but up to 45% too dim at dusk, most of all opposite the sun. In a haze of 100 it can
 be 85% too dim.
+
+## Planning a cloth
+
+    tmp/main examples/ridge.txt --sun 2 --colors 2 --cloth 8 --grid 2 --match 30 -o tmp/plan
+
+That prints a plan after each chart. The defaults give a much finer one.
+
+    Cloth 8.00 by 3.60 m, in squares of 2.00 m
+      paint  color    kind  across      up      area
+          1  #97afc8  sky     1.60    3.60      6.40
+          2  #efd47e  sky     1.60    1.17      6.49
+          3  #c2cbd0  sky     5.00    2.80      6.40
+          4  #536a7e  land    1.00    1.00      6.90
+          5  #927c66  land    5.00    1.00      2.52
+      squares
+        1   3   3   1
+      2/4 2/4 2/5 2/4
+      across  skyline
+        0.00     1.03
+        2.00     1.23
+        4.00     1.22
+        6.00     1.19
+        8.00     0.94
+
+The chart's colors are the first paints. Each paint has the place that it came from, in meters from
+the left and bottom edges, and the square meters that it covers. A square has one paint, or
+`sky/land`, or `-` for none, as within the sun's disc. Last is the skyline's height at each upright
+line of the grid.
+
+The plan is also saved as a sheet, 01-sun+2-plan.svg, to open in a browser and print. It shows the
+cloth to scale with its paints and their numbers, the whole skyline, the sun's outline, the grid in
+meters and a key. It's fitted to one page, so more than about 30 squares across need paper larger
+than A4.
 
 ## What's proved, and what's tested
 
@@ -76,13 +113,23 @@ Proved, and where each proof stops:
   chart's title. It's the color of one line of sight that was found to end in the sky, with no land
   or sun blended in. Telling the sky from the ridge, the ground and the sun is only tested, and so
   are the text and the card that show a chart, with the heights on them.
+- **Plans.** With `--cloth`, a run that succeeds makes as many plans as pictures, and without it,
+  none. Each is of the picture just rendered, with the cloth, grid and match that were asked for.
+  What the pictures, charts and exposures are made from doesn't depend on those three.
+- **A plan's paints.** Each paint is the color of its own pixel of the picture, which was found to be
+  wholly of the paint's kind, and so not the sun. The chart's colors come first. Each part is read
+  at one of its own pixels, and takes a paint within `--match` of that. Every pixel of a square
+  that's found to be wholly sky or wholly land gets a paint of that kind, and no other pixel gets
+  any. Telling sky from land and sun is only tested. So are which pixels a square has, which one
+  is read, which paints are chosen and taken among those that would do, and the text and the sheet
+  that show a plan, with their places, areas and skyline.
 - **Files.** All that a run saves is the picture that it has just rendered, as a PPM of exactly its
-  pixels, or the card of that picture's chart. A run that reports a mistake in the profile, the
-  view or the number of colors has saved nothing and made no folder. The files' names, and that
-  every mistake is noticed, are only tested.
+  pixels, the card of that picture's chart, or the sheet of its plan. A run that reports a mistake
+  in the profile, the view, the grid or the number of colors has saved nothing and made no folder.
+  The files' names, and that every mistake is noticed, are only tested.
 
-Checked on every run, before anything is written: the ranges of all numbers, and that each picture
-has enough sky for its chart.
+Checked on every run, before anything is written: the ranges of all numbers, the size of the grid,
+and that each picture has enough sky for its chart.
 
 Only tested:
 - The light is within 2% of a slow model (src/model.tests), which follows every sunbeam and has its
@@ -101,3 +148,8 @@ Only tested:
 - The meter doesn't burn out the sky's average, where at least a twentieth of the picture is sky.
 - The shadows, the fog and the table of absorption each agree with a slow walk toward the sun.
 - Days are blue, haze whitens them, sunsets are red, and fog is bright where the sun gets through.
+- A printed plan is exactly what a slow model gives (src/plan_model.tests), on 200 random cloths over
+  10 small pictures. That model shares the picture, the chart and what each line of sight ends on
+  with the program.
+- A sheet's fills, grid, skyline, sun and numbers are read back from the SVG, for 60 random plans.
+- Pictures, cards and charts are the same byte for byte, with a plan and without.
