@@ -1,10 +1,9 @@
 # Notes
 
 ## Open questions about the spec
-- **Should a paint's place be finer than a centimeter?** A plan's lengths have two decimals, as asked.
-  Where a pixel is a centimeter or less, as at the default width on a cloth of up to 16 m, the place
-  that's printed can fall in a neighbor of the paint's own pixel. It's never more than 5 mm out
-  either way. The other choice is more decimals, as a chart has.
+- **What should happen when a height isn't sky in some picture of a series?** The ridge, the ground or
+  the sun's disc may be in its row. Reading it anyway would break rule 4, leaving it out rule 3, and
+  moving it rule 11. So the whole run is refused, and the message names the height and the sun's angle.
 
 ## Rules that must always hold
 1. Air in the shadow of the ridge or the planet gets no direct sunlight.
@@ -20,6 +19,9 @@
 9. Every paint is really in that picture, where the plan says. Sky paint never goes on land, nor land
    paint on sky, and none comes from the sun's disc.
 10. Asking for a plan changes no picture, chart or exposure.
+11. With `--heights`, every chart of a series is read in the same rows, those of the heights that I
+    gave.
+12. Choosing heights changes no picture or exposure.
 
 ## Other rules that a painter would notice
 - A color's heights are where it lies in the sky: its angle above the horizon, and how far up the
@@ -49,9 +51,17 @@
 - A picture is exposed for its average light, apart from the sun's disc, or for half of its sky's
   average if that's more. The meter reads 32 by 24 rays, so it may overlook a sliver of sky.
 - An exposure is rounded to a tenth of a stop.
-- A chart of two or more colors includes the highest and lowest sky in its column, and the others
-  crowd where the color changes fastest. A chart of one has the middle. In an even sky, such as a
-  black one, two heights may have the same color.
+- Without `--heights`, a chart of two or more colors includes the highest and lowest sky in its
+  column, and the others crowd where the color changes fastest. A chart of one has the middle.
+- In an even sky, such as a black one, two heights may have the same color.
+- With `--heights`, a chart has one color for each height, from the top down. It's read in the row
+  that holds the height, and is listed with the heights of that row's middle. On the line between two
+  rows, to within a billionth of a degree, a height takes the upper one.
+- The picture's top and bottom edges count as inside it, also to within a billionth of a degree. The
+  bottom edge is that of the last row, even where that isn't quite `--bottom`.
+- These are mistakes: `--heights` with `--colors`, a height outside the picture, two heights in one
+  row, and a height whose pixel isn't wholly sky in every picture. The message names `--heights`, and
+  `--colors` or the height at fault.
 - A chart's heights have as many decimal places as it takes to name one row of the picture.
 - Sky that's seen through fog is still sky. Fog in front of the ridge or the ground isn't.
 - A picture has a whole number of rows, so its bottom edge can be half a pixel from `--bottom`.
@@ -81,12 +91,15 @@ In a plan:
   first land reading. Ties, and "first", go by square, in rows from the top left.
 - Each part takes the nearest paint of its kind, and the lower number on a tie.
 - Every paint is listed, even an unused one, with the middle of the pixel that it came from and the
-  area of the pixels that take it. Lengths and areas have two decimals, with halves rounded up.
+  area of the pixels that take it. Lengths and areas have two decimals, with halves rounded up. So
+  where a pixel is a centimeter or less, a paint's printed place can fall in a neighbor of its pixel.
 - The skyline is the top of the highest pixel whose middle shows land, or 0. It's printed at each
   upright grid line and both edges, from the pixel column on the line, the right-hand one between
   two, and the last at the right edge.
-- On the sheet, pixels that belong to neither part stay white: the sun's disc, and a thin line where
-  the sky, the ridge and the ground meet. They count in no paint's area.
+- On the sheet, a pixel that's partly ridge, partly ground and nothing else shows its square's land
+  paint, if the square has one. That goes for the ridge's foot, and for any of its outline that has
+  ground behind it. Other pixels that belong to neither part stay white: the sun's disc, and a thin
+  line where sky meets land. None of these counts in a paint's area.
 - The sheet outlines the sun's true rim wherever the land doesn't hide it, even in thick fog or in a
   sketch whose pixels miss the disc.
 - Sky's numbers are black and land's are white. The number of a sliver can spill over its square's
