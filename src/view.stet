@@ -4,6 +4,10 @@ import ./planet { Direction }
 
 pub const max_side = 20_000
 
+// An elevation within a billionth of a degree of a row's edge is on it. The little extra keeps
+// rounding from deciding about one that's exactly a billionth away.
+const edge_reach = 1.0001e-9
+
 pub type Side = Int where 1 <= it <= max_side, "has to be from 1 to 20000 pixels"
 pub type Elevation = F64 where -90.0 <= it <= 90.0, "has to be from -90 to 90 degrees"
 pub type Sweep = F64 where 1.0 <= it <= 360.0, "has to be from 1 to 360 degrees"
@@ -42,6 +46,16 @@ pub fn View.may_show_line(self, from: Vec2<F64>, to: Vec2<F64>) -> Bool {
 }
 
 fn View.elevation(self, y: F64) -> F64 { @top - y * @pixel_angle }
+
+// The row that holds this elevation, or the upper one on the line between two. Returns none outside
+// the picture, whose edges count as inside.
+pub fn View.row_at(self, elevation: F64) -> Int? {
+  claim if result is some(row) { 0 <= row < @height }
+
+  below_top = @top - elevation
+  if below_top.abs() <= edge_reach { return 0 }
+  ((below_top - edge_reach) / @pixel_angle).floor().to_int(0, @height - 1)
+}
 
 // How far the row's middle is from the picture's top edge to its bottom.
 pub fn View.share_down(self, row: Int) -> F64 { (F64(row) + 0.5) / F64(@height) }
@@ -93,6 +107,27 @@ test "in any view, both of a row's printed heights lie in that row" (
     expect F64(row) < (1.0 - percent_up / 100.0) * F64(view.height) < F64(row + 1)
     expect degrees < 0.0 or not heights.degrees.starts_with("-")
   }
+}
+
+test "in any view, an elevation is in the row that holds it, and on a line in the upper one" (
+  width: Side,
+  sweep: Sweep,
+  rows: Side,
+  top: Elevation,
+) {
+  pixel_angle = sweep / F64(width)
+  view = View.of(width, sweep, max(top - F64(rows) * pixel_angle, -90.0), top) else return
+  for line in [0, 1, view.height / 2, view.height - 1, view.height] {
+    on_line = top - F64(line) * sweep / F64(width)
+    above = if line > 0 { some(line - 1) } else { none }
+    below = if line < view.height { some(line) } else { none }
+    for near in [-1e-9, 0.0, 1e-9] { expect view.row_at(on_line + near) == (above else 0) }
+    for far in [1.1e-9, pixel_angle / 2.0, pixel_angle - 1.1e-9] {
+      expect view.row_at(on_line + far) == above and view.row_at(on_line - far) == below
+    }
+  }
+
+  for wild in [1e300, -1e300, F64.infinity(), F64.nan()] { expect view.row_at(wild) is none }
 }
 
 expect View.of(200, 100.0, 30.0, -5.0) is none
