@@ -9,6 +9,9 @@ import ./view { View }
 
 pub type ColorCount = Int where it >= 1, "has to be at least 1"
 
+// A chart either picks this many rows to suit its picture, or is given them from the top down.
+pub type RowChoice = picked(ColorCount) | given(List<Int>)
+
 pub data Swatch { row: Int, color: Color }
 
 pub type Chart {
@@ -54,13 +57,25 @@ pub fn Chart.of(
   shot: Shot,
   picture: Panorama,
   column: Int,
-  count: ColorCount,
+  choice: RowChoice,
 ) -> Chart {
   require 0 <= column < picture.view.width
-  require count <= sky_rows(scene, picture.view, shot.sun, column).size
+  require match choice {
+    :picked(count) => count <= sky_rows(scene, picture.view, shot.sun, column).size
+    :given(asked) => every i, row in asked {
+      0 <= row < picture.view.height
+        and (i == 0 or asked[i - 1] < row)
+        and panorama.surface_filling(scene, picture.view, shot.sun, column, row) is some(:sky)
+    }
+  }
+
   proved require picture.shows(scene, shot.sun, shot.exposure)
 
-  claim result.swatches.size == count
+  claim match choice {
+    :picked(count) => result.swatches.size == count
+    :given(asked) => result.swatches.map(swatch => swatch.row) == asked
+  }
+
   claim result.column == column
     and identical(result.view, picture.view)
     and identical(result.shot, shot)
@@ -78,26 +93,42 @@ pub fn Chart.of(
   }
 
   // No height is used twice to make up the number.
-  claim every i in 1..count { result.swatches[i - 1].row < result.swatches[i].row }
+  claim every i in 1..result.swatches.size { result.swatches[i - 1].row < result.swatches[i].row }
 
   strip = List.filled_by(picture.view.height, row => picture.color_at(column, row))
-  rows = sky_rows(scene, picture.view, shot.sun, column)
-  gradient = rows.map(row => strip[row])
-  chosen = palette.choose(gradient, count)
-
-  var swatches = List<Swatch>()
-  for at, row in rows {
-    invariant swatches.size == chosen[..at].count(is_chosen => is_chosen)
-    invariant every i in 1..swatches.size { swatches[i - 1].row < swatches[i].row }
-    invariant if swatches.size > 0 { at > 0 and swatches[swatches.size - 1].row <= rows[at - 1] }
-
-    // The picture has this scene's pixel here, so what's claimed of such a pixel holds of it.
-    prove gradient[at]
-      == panorama.pixel_color(scene, picture.view, shot.sun, shot.exposure, column, row)
-    if chosen[at] { swatches.push(Swatch { row, color: gradient[at] }) }
+  rows = match choice {
+    :picked(count) => pick_rows(sky_rows(scene, picture.view, shot.sun, column), strip, count)
+    :given(asked) => asked
   }
 
+  swatches = rows.map(row => {
+    // The picture has this scene's pixel here, so what's claimed of such a pixel holds of it.
+    prove strip[row]
+      == panorama.pixel_color(scene, picture.view, shot.sun, shot.exposure, column, row)
+    Swatch { row, color: strip[row] }
+  })
+
   Chart { shot, view: picture.view, column, strip, swatches }
+}
+
+// Picks those of the rows whose colors best cover them all.
+fn pick_rows(rows: [Int], strip: [Color], count: ColorCount) -> List<Int> {
+  proved require every i in 1..rows.size { rows[i - 1] < rows[i] }
+
+  claim result.size == count and every row in result { rows.has(row) }
+  claim every i in 1..count { result[i - 1] < result[i] }
+
+  chosen = palette.choose(rows.map(row => strip[row]), count)
+  var picked = List<Int>()
+  for at, row in rows {
+    invariant picked.size == chosen[..at].count(is_chosen => is_chosen)
+    invariant every i in 1..picked.size { picked[i - 1] < picked[i] }
+    invariant if picked.size > 0 { at > 0 and picked[picked.size - 1] <= rows[at - 1] }
+
+    if chosen[at] { picked.push(row) }
+  }
+
+  picked
 }
 
 pub fn hex(color: Color) -> Text { "#{Int(color.rgba >> 8).hex(6)}" }

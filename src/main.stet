@@ -84,8 +84,8 @@ fn run(options: Options) {
   }
 
   // Each chart is of that scene too, and is titled with the angle of its own sun.
-  claim before Chart.of(scene, shot, picture, column, count) {
-    count == options.colors
+  claim before Chart.of(scene, shot, picture, column, choice) {
+    choice == :picked(options.colors)
       and column == picture.view.column_at(options.chart_at)
       and is_scene_of(options, scene)
       and identical(shot.sun, planet.direction(shot.sun_angle, options.sun_bearing))
@@ -147,7 +147,7 @@ fn run(options: Options) {
   for index, shot in shots {
     name = file_stem(index + 1, shots.size, shot.sun_angle)
     picture = panorama.render(scene, view, shot.sun, shot.exposure)
-    paints = Chart.of(scene, shot, picture, column, options.colors)
+    paints = Chart.of(scene, shot, picture, column, :picked(options.colors))
     io.save("{folder}/{name}.ppm", picture.to_ppm())
     io.save("{folder}/{name}.svg", card.draw(paints))
     io.write_stdout("{name}: {paints.to_text()}\n")

@@ -28,7 +28,7 @@ pub fn Sample.of(scene: Scene, view: View, sun_angle: Elevation, bearing: F64) -
 
   picture = panorama.render(scene, view, shot.sun, shot.exposure)
   count = min(3, chart.sky_rows(scene, view, shot.sun, 1).size)
-  Sample { scene, picture, chart: Chart.of(scene, shot, picture, 1, count) }
+  Sample { scene, picture, chart: Chart.of(scene, shot, picture, 1, :picked(count)) }
 }
 
 // A jagged ridge, seen either whole or so close up that the sun's disc covers many pixels.
