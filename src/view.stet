@@ -45,7 +45,7 @@ pub fn View.may_show_line(self, from: Vec2<F64>, to: Vec2<F64>) -> Bool {
     and (most.x - least.x) * @pixel_angle < 180.0
 }
 
-fn View.elevation(self, y: F64) -> F64 { @top - y * @pixel_angle }
+pub fn View.elevation(self, y: F64) -> F64 { @top - y * @pixel_angle }
 
 // The row that holds this elevation, or the upper one on the line between two. Returns none outside
 // the picture, whose edges count as inside.

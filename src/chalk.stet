@@ -1,0 +1,34 @@
+// The painter's chalk lines: the heights that she gave for the charts, and the rows that hold them.
+import ./view { View }
+
+pub data ChalkLine { height: F64, row: Int }
+
+pub type HeightError = outside(F64) | same_row(F64, F64)
+
+pub fn HeightError.message(self, view: View) -> Text {
+  match self {
+    :outside(height) => {
+      (bottom, top) = (view.elevation(F64(view.height)).round_to(9), view.elevation(0.0))
+      "--heights has {height}, which is outside the picture. That goes from {bottom} to {top} degrees"
+    }
+    :same_row(first, second) => "--heights has {first} and {second} in one row of pixels. Leave one out, or try a larger --width"
+  }
+}
+
+// Takes the heights in any order, and returns their lines from the top down.
+pub fn snap(view: View, heights: [F64]) -> List<ChalkLine> {
+  var lines = List<ChalkLine>()
+  for height in heights {
+    row = view.row_at(height) else fail HeightError.outside(height)
+    lines.push(ChalkLine { height, row })
+  }
+
+  lines.sort_by(line => line.row)
+  for i in 1..lines.size {
+    if lines[i - 1].row == lines[i].row {
+      fail HeightError.same_row(lines[i - 1].height, lines[i].height)
+    }
+  }
+
+  lines
+}
