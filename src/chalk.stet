@@ -15,6 +15,15 @@ pub fn HeightError.message(self, view: View) -> Text {
   }
 }
 
+// Whether these are the rows that hold the heights, with one for each.
+pub spec fn are_rows_of(rows: [Int], view: View, heights: [F64]) -> Bool {
+  rows.size == heights.size
+    and every height in heights { view.row_at(height) is some(row) and rows.has(row) }
+    and every row in rows {
+      any height in heights { view.row_at(height) == row }
+    }
+}
+
 // Takes the heights in any order, and returns their lines from the top down.
 pub fn snap(view: View, heights: [F64]) -> List<ChalkLine> {
   var lines = List<ChalkLine>()

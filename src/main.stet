@@ -3,7 +3,8 @@ import cli
 import io
 import system
 import ./card
-import ./chart { Chart }
+import ./chalk
+import ./chart { Chart, ColorCount, RowChoice }
 import ./cloth { Cloth }
 import ./fog { Fog }
 import ./options { Options }
@@ -13,7 +14,7 @@ import ./planet
 import ./profile { Profile }
 import ./ridge { Ridge }
 import ./scene { Scene }
-import ./series
+import ./series { Shot }
 import ./sheet
 import ./view { View }
 
@@ -31,6 +32,48 @@ fn cloth_for(options: Options, view: View) -> Cloth? {
   Cloth.of(view, width, options.square_side()) catch e { fail Mistake { message: e.message } }
 }
 
+fn rows_to_pick(
+  scene: Scene,
+  view: View,
+  shots: [Shot],
+  column: Int,
+  count: ColorCount,
+) -> RowChoice {
+  for shot in shots {
+    rows = chart.sky_rows(scene, view, shot.sun, column).size
+    if rows < count {
+      fail Mistake {
+        message: "with the sun at {shot.sun_angle}, the chart's column has {rows.with_noun("row", "rows")} of sky, "
+          + "and --colors needs {count}. Try another --chart-at, a higher --top or a larger --width",
+      }
+    }
+  }
+
+  :picked(count)
+}
+
+fn rows_at_heights(
+  scene: Scene,
+  view: View,
+  shots: [Shot],
+  column: Int,
+  heights: [F64],
+) -> RowChoice {
+  lines = chalk.snap(view, heights) catch e { fail Mistake { message: e.message(view) } }
+  for shot in shots {
+    for line in lines {
+      if panorama.surface_filling(scene, view, shot.sun, column, line.row) is not some(:sky) {
+        fail Mistake {
+          message: "--heights has {line.height}, where the chart's column shows land or the sun's disc "
+            + "with the sun at {shot.sun_angle}. Try another height or another --chart-at",
+        }
+      }
+    }
+  }
+
+  :given(lines.map(line => line.row))
+}
+
 spec fn is_scene_of(options: Options, scene: Scene) -> Bool {
   any read_profile(_) returned crest {
     scene.is_made_of(options.eye, Ridge.new(crest, options.distance), options.fog, options.haze)
@@ -40,6 +83,14 @@ spec fn is_scene_of(options: Options, scene: Scene) -> Bool {
 spec fn is_view_of(options: Options, view: View) -> Bool {
   View.of(options.width, options.span, options.bottom, options.top) is some(asked)
     and identical(view, asked)
+}
+
+spec fn is_choice_of(options: Options, view: View, choice: RowChoice) -> Bool {
+  if options.heights is some(heights) {
+    choice is :given(rows) and chalk.are_rows_of(rows, view, heights.degrees)
+  } else {
+    choice is :picked(count) and count == (options.colors else 7)
+  }
 }
 
 spec fn is_cloth_of(options: Options, cloth: Cloth) -> Bool {
@@ -85,7 +136,7 @@ fn run(options: Options) {
 
   // Each chart is of that scene too, and is titled with the angle of its own sun.
   claim before Chart.of(scene, shot, picture, column, choice) {
-    choice == :picked(options.colors)
+    is_choice_of(options, picture.view, choice)
       and column == picture.view.column_at(options.chart_at)
       and is_scene_of(options, scene)
       and identical(shot.sun, planet.direction(shot.sun_angle, options.sun_bearing))
@@ -132,14 +183,10 @@ fn run(options: Options) {
   scene = Scene.new(options.eye, ridge, Fog { height: options.fog }, options.haze)
   shots = series.plan(scene, view, options.sun.angles, options.sun_bearing, options.exposure)
   column = view.column_at(options.chart_at)
-  for shot in shots {
-    rows = chart.sky_rows(scene, view, shot.sun, column).size
-    if rows < options.colors {
-      fail Mistake {
-        message: "with the sun at {shot.sun_angle}, the chart's column has {rows.with_noun("row", "rows")} of sky, "
-          + "and --colors needs {options.colors}. Try another --chart-at, a higher --top or a larger --width",
-      }
-    }
+  choice = if options.heights is some(heights) {
+    rows_at_heights(scene, view, shots, column, heights.degrees)
+  } else {
+    rows_to_pick(scene, view, shots, column, options.color_count())
   }
 
   folder = options.out.path()
@@ -147,7 +194,7 @@ fn run(options: Options) {
   for index, shot in shots {
     name = file_stem(index + 1, shots.size, shot.sun_angle)
     picture = panorama.render(scene, view, shot.sun, shot.exposure)
-    paints = Chart.of(scene, shot, picture, column, :picked(options.colors))
+    paints = Chart.of(scene, shot, picture, column, choice)
     io.save("{folder}/{name}.ppm", picture.to_ppm())
     io.save("{folder}/{name}.svg", card.draw(paints))
     io.write_stdout("{name}: {paints.to_text()}\n")

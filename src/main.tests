@@ -365,8 +365,8 @@ test "a run replaces its own files alone, and keeps those it wrote before a fail
 
 const plan_ridge = "-9000 0\n-5000 1150\n-1500 1800\n200 1150\n1700 1650\n9000 0\n"
 
-// Each plan ends with an empty line.
-fn expect_plans(arguments: Str, printed: Str) {
+// Each chart or plan ends with an empty line.
+fn expect_printed(arguments: Str, printed: Str) {
   scenarios.run(main, autostart: false, files: [("ridge", plan_ridge)], () => {
     expect run_command("ridge -o out {arguments}")
       == CommandResult { exit_code: 0, stdout: "{printed}\n\n" }
@@ -375,7 +375,7 @@ fn expect_plans(arguments: Str, printed: Str) {
 
 test "a plan follows its chart, and lists every paint, each square and the skyline" with scenarios {
   set_time_limit(120s)
-  expect_plans(
+  expect_printed(
     "--sun 2 --colors 3 --width 160 --cloth 8 --grid 1",
     """
       01-sun+2: Sun at 2°, exposure 5.6
@@ -425,7 +425,7 @@ test "a plan follows its chart, and lists every paint, each square and the skyli
 test "each picture has its own paints, and the last column and the top row are cut short"
     with scenarios {
   set_time_limit(120s)
-  expect_plans(
+  expect_printed(
     "--sun 6,-1 --colors 2 --width 150 --cloth 10.5 --grid 2 --match 30",
     """
       01-sun+6: Sun at 6°, exposure 4.3
@@ -486,7 +486,7 @@ test "each picture has its own paints, and the last column and the top row are c
 
 test "the loosest match adds no sky paint, and one for the land" with scenarios {
   set_time_limit(120s)
-  expect_plans(
+  expect_printed(
     "--sun 4 --colors 6 --width 120 --cloth 12 --grid 4 --match 255",
     """
       01-sun+4: Sun at 4°, exposure 4.8
@@ -522,7 +522,7 @@ test "the loosest match adds no sky paint, and one for the land" with scenarios 
 test "a square that the sun's disc fills has no paint, and a picture without land has no skyline"
     with scenarios {
   set_time_limit(120s)
-  expect_plans(
+  expect_printed(
     "--sun 20 --colors 1 --width 60 --span 1 --top 20.5 --bottom 19.5 --chart-at 0 "
       + "--cloth 3 --match 40",
     """
@@ -554,7 +554,7 @@ test "a square that the sun's disc fills has no paint, and a picture without lan
 
 test "at night, black sky and black land still have paints of their own" with scenarios {
   set_time_limit(120s)
-  expect_plans(
+  expect_printed(
     "--sun -40 --colors 2 --width 100 --top 3 --bottom -9 --chart-at 0 --exposure 0 "
       + "--cloth 4 --grid 0.8",
     """
@@ -644,6 +644,179 @@ test "each plan is saved as a sheet, with its own chart's title and the paints t
         expect entry.lines()[0].contains("fill=\"{hex}\"")
         expect entry.lines()[1].ends_with(">{hex} {kind} {area} m²</text>")
       }
+    }
+  })
+}
+
+test "with --heights, every chart of a series is read in the same rows" with scenarios {
+  set_time_limit(120s)
+  expect_printed(
+    "--sun 9,2,-4 --width 160 --heights 24.3,15.2,8.1,3.4",
+    """
+      01-sun+9: Sun at 9°, exposure 3.9
+        color    elevation  up the picture
+        #8eaac9     24.25°           95.1%
+        #a5bdcf     15.25°           70.1%
+        #beced1      8.25°           50.7%
+        #d8dac4      3.25°           36.8%
+
+      02-sun+2: Sun at 2°, exposure 3.9
+        color    elevation  up the picture
+        #718499     24.25°           95.1%
+        #88969d     15.25°           70.1%
+        #9fa598      8.25°           50.7%
+        #bdab72      3.25°           36.8%
+
+      03-sun-4: Sun at -4°, exposure 3.9
+        color    elevation  up the picture
+        #24273d     24.25°           95.1%
+        #323141     15.25°           70.1%
+        #473d3e      8.25°           50.7%
+        #604327      3.25°           36.8%
+      """,
+  )
+}
+
+test "heights come in any order, one on a line takes the upper row, and the top edge is inside"
+    with scenarios {
+  set_time_limit(120s)
+  expect_printed(
+    "--sun 2 --width 400 --heights 5,26,2.4,20,25.4,10.2,3.2,18.4",
+    """
+      01-sun+2: Sun at 2°, exposure 5.6
+        color    elevation  up the picture
+        #98b0c8     25.90°           99.7%
+        #99b0c8     25.50°           98.6%
+        #a8bbcc     20.10°           83.6%
+        #adbfcd     18.50°           79.2%
+        #cbd1cb     10.30°           56.4%
+        #ddd9b6      5.10°           41.9%
+        #e7d99e      3.30°           36.9%
+        #ebd88f      2.50°           34.7%
+      """,
+  )
+}
+
+test "a height may be on the bottom edge, in a picture with too few rows for the default chart"
+    with scenarios {
+  set_time_limit(120s)
+  expect_printed(
+    "--sun -2 --width 160 --top 12 --bottom 10 --heights 10",
+    """
+      01-sun-2: Sun at -2°, exposure 7.5
+        color    elevation  up the picture
+        #bcbfc3     10.25°           12.5%
+      """,
+  )
+}
+
+test "a height may be below the horizon, and is read in the column of --chart-at" with scenarios {
+  set_time_limit(120s)
+  expect_printed(
+    "--sun 4,-1 --width 400 --chart-at 0 --fog 0 --exposure each --heights -0.1,6.5",
+    """
+      01-sun+4: Sun at 4°, exposure 4.9
+        color    elevation  up the picture
+        #bbcbc3      6.50°           45.8%
+        #e0c07d     -0.10°           27.5%
+
+      02-sun-1: Sun at -1°, exposure 7.5
+        color    elevation  up the picture
+        #d0cfc2      6.50°           45.8%
+        #cf8e7c     -0.10°           27.5%
+      """,
+  )
+}
+
+test "a plan starts from the colors at the chosen heights" with scenarios {
+  set_time_limit(120s)
+  expect_printed(
+    "--sun 2 --width 160 --heights 4.2,22.2,12.2 --cloth 8 --grid 2 --match 30",
+    """
+      01-sun+2: Sun at 2°, exposure 5.6
+        color    elevation  up the picture
+        #a3b7cb     22.25°           89.6%
+        #c3cdcc     12.25°           61.8%
+        #e2d9ac      4.25°           39.6%
+
+      Cloth 8.00 by 3.60 m, in squares of 2.00 m
+        paint  color    kind  across      up      area
+            1  #a3b7cb  sky     1.63    3.23      6.40
+            2  #c3cdcc  sky     1.63    2.23      6.40
+            3  #e2d9ac  sky     1.63    1.43      2.58
+            4  #f0c262  sky     6.98    1.03      3.84
+            5  #566a7d  land    1.03    0.98      6.19
+            6  #a18261  land    4.98    1.03      2.39
+        squares
+          1   2   2   1
+        4/5 3/5 3/6 4/5
+        across  skyline
+          0.00     0.90
+          2.00     1.25
+          4.00     1.15
+          6.00     1.15
+          8.00     0.90
+      """,
+  )
+}
+
+test "a mistake in --heights is named, and nothing is written" with scenarios {
+  set_time_limit(120s)
+  with_tool(() => {
+    for (heights, message) in [
+      ("20,26.1", "--heights has 26.1, which is outside the picture"),
+      ("-91,20", "--heights has -91, which is outside the picture"),
+      ("20.1,12,20.4", "--heights has 20.1 and 20.4 in one row"),
+      (
+        "24,21,18,15,12,9,6 --colors 7",
+        "--heights sets the number of colors, so leave out --colors",
+      ),
+      ("20,,12", "--heights has to be degrees"),
+      ("20,nan", "--heights has to be degrees"),
+      ("20 --heights 12", "--heights was given twice"),
+    ] {
+      outcome = run_command("ridge -o out --sun 2 --width 160 --heights {heights}")
+      expect outcome.exit_code == 2 and outcome.stdout == ""
+      expect outcome.stderr.contains(message)
+    }
+
+    expect scenarios.count_files_containing("P6") == 0
+  })
+}
+
+test "a height that isn't wholly sky in any one picture stops the whole series" with scenarios {
+  set_time_limit(120s)
+  with_tool(() => {
+    // These are on the second sun's disc, the skyline, the ridge and the ground.
+    for (height, sun) in [(12.5, 13), (1.9, 6), (-1.0, 6), (-9.0, 6)] {
+      expect_refusal(
+        "--sun 6,13 --chart-at 50 --sun-bearing 1 --heights 20,{height}",
+        "--heights has {height}, where the chart's column shows land or the sun's disc with the sun at {sun}.",
+      )
+    }
+  })
+}
+
+test "choosing heights changes no picture or exposure" with scenarios {
+  set_time_limit(120s)
+  exposure = each("shared", "each")
+  with_tool(() => {
+    exposures = exposures_of("--sun 6,-2 --exposure {exposure}")
+    pictures = [pixels_of("01-sun+6"), pixels_of("02-sun-2")]
+    expect exposures_of("--sun 6,-2 --exposure {exposure} --heights 3,25") == exposures
+    expect [pixels_of("01-sun+6"), pixels_of("02-sun-2")] == pictures
+  })
+}
+
+test "the heights that a chart printed give the same chart, card, plan and sheet again"
+    with scenarios {
+  set_time_limit(120s)
+  with_tool(() => {
+    picked = skies("--sun 4 --cloth 8")
+    heights = paints_in(picked.stdout).reversed().map(paint => "{paint.elevation}").join(",")
+    expect run_command("ridge -o again --width 40 --sun 4 --cloth 8 --heights {heights}") == picked
+    for file in ["01-sun+4.svg", "01-sun+4-plan.svg"] {
+      expect read_file("out/{file}") is some(svg) and read_file("again/{file}") == svg
     }
   })
 }

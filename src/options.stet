@@ -23,7 +23,8 @@ pub data Options {
   distance: Distance = 10_000,   // how far off the ridge is
   eye: EyeHeight = 900,          // your height above the valley floor
   exposure: Exposing = :as_one,  // shared, each, or a number of stops
-  colors: ColorCount = 7,        // how many colors each chart has
+  colors: ColorCount?,           // how many colors each chart has (7 by default)
+  heights: ChartHeights?,        // or the degrees above the horizon of each, such as 24,15,8,3
   chart_at: Percent = 20,        // how far across the picture they're read
   width: Side = 1600,            // the picture's width
   span: Sweep = 80,              // the degrees from its left edge to its right
@@ -34,10 +35,13 @@ pub data Options {
   tolerance: Tolerance?,         // how far a paint may be from the picture (12 by default)
 }
   where bottom < top, "--bottom has to be below --top",
+    heights is none or colors is none, "--heights sets the number of colors, so leave out --colors",
     cloth is not none or grid is none, "--grid needs --cloth",
     cloth is not none or tolerance is none, "--match needs --cloth"
 
-// These two get their defaults here, so that the rules above can tell whether they were given.
+// These three get their defaults here, so that the rules above can tell whether they were given.
+pub fn Options.color_count(self) -> ColorCount { @colors else 7 }
+
 pub fn Options.square_side(self) -> SquareSide { @grid else 0.5 }
 
 pub fn Options.match_levels(self) -> Tolerance { @tolerance else 12 }
@@ -52,6 +56,7 @@ pub Options is cli.Cli {
   distance as "--distance METERS",
   eye as "--eye METERS",
   exposure as "--exposure CHOICE",
+  heights as "--heights DEGREES",
   chart_at as "--chart-at PERCENT",
   width as "--width PIXELS",
   span as "--span DEGREES",
@@ -75,5 +80,22 @@ pub SunAngles is FromText {
     var angles = List<Elevation>()
     for word in text.split(',') { angles.push(try Elevation.of(try word.trim().to_float())) }
     SunAngles { angles }
+  }
+}
+
+// Their range depends on the picture, so it's checked later.
+pub data ChartHeights { degrees: List<F64> }
+
+pub ChartHeights is Shown {
+  fn text(self) -> Text { @degrees.map(height => "{height}").join(",") }
+}
+
+pub ChartHeights is FromText {
+  misfit = "has to be degrees with commas between them, such as 24,15,8,3"
+
+  fn read(text: Str) -> ChartHeights? {
+    var degrees = List<F64>()
+    for word in text.split(',') { degrees.push(try word.trim().to_float()) }
+    ChartHeights { degrees }
   }
 }
