@@ -181,6 +181,35 @@ fn most_central(cloth: Cloth, square: Square, runs: [Run]) -> Pixel? {
   best
 }
 
+// The block's pixels where ridge meets ground. They're all land, but belong to no part.
+pub fn ridge_foot(scene: Scene, view: View, sun: Direction, block: Block) -> List<Run> {
+  var runs = List<Run>()
+  for row in block.top..block.bottom {
+    for column in block.left..block.right {
+      if is_ridge_and_ground(scene, view, sun, column, row) {
+        add_pixel(edit runs, :land, Pixel { column, row })
+      }
+    }
+  }
+
+  runs
+}
+
+// Whether the pixel's middle and corners show some of each, and nothing else.
+fn is_ridge_and_ground(scene: Scene, view: View, sun: Direction, column: Int, row: Int) -> Bool {
+  middle = scene.surface_toward(view.direction(F64(column) + 0.5, F64(row) + 0.5), sun)
+  if kind_of(middle) != :land { return false }
+
+  var is_mixed = false
+  for (x, y) in [(column, row), (column + 1, row), (column, row + 1), (column + 1, row + 1)] {
+    corner = scene.surface_toward(view.direction(F64(x), F64(y)), sun)
+    if kind_of(corner) != :land { return false }
+    if corner != middle { is_mixed = true }
+  }
+
+  is_mixed
+}
+
 // For each column, the pixels from the bottom edge to the top of the highest whose middle shows
 // land.
 pub fn skyline(scene: Scene, view: View, sun: Direction) -> List<Int> {

@@ -1,15 +1,17 @@
 // The plan of one picture: which paint goes on each part of each square of the cloth.
+import parallel
 import vectors { Vec2 }
 import ./chart { Chart }
 import ./cloth { Cloth, Pixel, SquareMeters }
 import ./disc
 import ./paints { Tolerance }
 import ./panorama { Panorama }
-import ./parts { Part, Reading }
+import ./parts { Part, Reading, Run }
 import ./scene { Scene, Surface }
 
-// A part, and the position of its paint among the plan's.
-pub data Coat { part: Part, paint: Int }
+// A part, and the position of its paint among the plan's. On the sheet, a land part's paint also
+// goes on the ridge's foot in its square, which counts in no area.
+pub data Coat { part: Part, paint: Int, foot: List<Run> }
 
 pub fn Coat.number(self) -> Text { "{@paint + 1}" }
 
@@ -84,12 +86,18 @@ pub fn Plan.of(
 
   found = parts.find(scene, chart.shot.sun, picture, cloth)
   chosen = paints.choose(charted, found.map(part => part.reading), tolerance)
-  coats = found.map(part => {
+  coats = parallel.map(found, part => {
     paint = paints.nearest(chosen, part.reading) else panic("every part has a paint")
     prove part.is_in(scene, chart.shot.sun, picture)
     prove chosen[paint].kind == part.reading.kind
     prove may_go_on(chosen[paint], part, scene, chart)
-    Coat { part, paint }
+    foot = if part.reading.kind == :land {
+      parts.ridge_foot(scene, picture.view, chart.shot.sun, cloth.pixels_of(part.square))
+    } else {
+      List<Run>()
+    }
+
+    Coat { part, paint, foot }
   })
 
   skyline = parts.skyline(scene, picture.view, chart.shot.sun)

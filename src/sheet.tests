@@ -50,26 +50,32 @@ fn drawn_size(svg: Str) -> (F64, F64) {
   (number(inner, "width"), number(inner, "height"))
 }
 
-test "each pixel of a part is filled once with that part's paint, and no other pixel is" {
+// The color of each pixel that's filled, by its column and row. None may be filled twice.
+fn fills_of(svg: Str) -> Map<(Int, Int), Text> {
+  var filled = Map<(Int, Int), Text>()
+  for element in elements_of(svg, "parts") {
+    for box in strokes_of(element) {
+      [left, top, right, bottom, back] =
+        box.map(at => at.to_int() else panic("it's whole")) else panic("a box has five numbers")
+      expect back == left
+      for row in top..bottom {
+        for column in left..right {
+          expect not filled.has((column, row))
+          filled[(column, row)] = attribute(element, "fill")
+        }
+      }
+    }
+  }
+
+  filled
+}
+
+test "each pixel of a part is filled once with its paint, the ridge's foot with the land's, and no other is" {
   set_time_limit(120s)
   for_drawn_sheets((sample, plan, svg) => {
     view = plan.cloth.view
     expect svg.contains("viewBox=\"0 0 {view.width} {view.height}\"")
-    var filled = Map<(Int, Int), Text>()
-    for element in elements_of(svg, "parts") {
-      for box in strokes_of(element) {
-        [left, top, right, bottom, back] =
-          box.map(at => at.to_int() else panic("it's whole")) else panic("a box has five numbers")
-        expect back == left
-        for row in top..bottom {
-          for column in left..right {
-            expect not filled.has((column, row))
-            filled[(column, row)] = attribute(element, "fill")
-          }
-        }
-      }
-    }
-
+    filled = fills_of(svg)
     for row in 0..view.height {
       for column in 0..view.width {
         dot = sample.dot(column, row)
@@ -79,13 +85,53 @@ test "each pixel of a part is filled once with that part's paint, and no other p
           up: dot.y * plan.cloth.width.units / side,
         }
 
+        kind = if dot.is_foot { "land" } else { dot.kind[..] }
         coat = plan.coats.first_where(
-          it => it.part.square == square and plan.paints[it.paint].kind.name == dot.kind
+          it => it.part.square == square and plan.paints[it.paint].kind.name == kind
         )
-        expect (coat is none) == (dot.kind == "neither")
+        expect dot.is_foot or (coat is none) == (dot.kind == "neither")
         expect filled.get((column, row)) == coat.map(it => chart.hex(plan.paints[it.paint].color))
       }
     }
+  })
+}
+
+test "the ridge's foot has its square's land paint, and stays white in a square with none" {
+  // Each pixel is 2 degrees. The crest is in row 2 and the foot in row 7. The ridge ends in a cliff
+  // in column 5, and beyond it the horizon is in row 5.
+  crest = profile.parse("-5000 1000\n100 1000") catch _ { panic("the profile is valid") }
+  scene = Scene.new(500.0, Ridge.new(crest, 5_000.0), Fog { height: 300.0 }, 1.0)
+  view = View.of(10, 20.0, -10.0, 10.0) else panic("it has 10 rows")
+  expect kinds_shown(Sample.of(scene, view, 30.0, 0.0).plan(Cloth.of(view, 1, 0.5), 0)) == [
+    "ssssssssss",
+    "ssssssssss",
+    "......ssss",
+    "lllll.ssss",
+    "lllll.ssss",
+    "lllll.....",
+    "llllllllll",
+    "llllllllll",
+    "llllllllll",
+    "llllllllll",
+  ]
+
+  // Here the last square of rows 6 and 7 holds only the cliff's edge, so it has no land part.
+  narrow = View.of(3, 6.0, -10.0, 10.0) else panic("it has 10 rows")
+  plan = Sample.of(scene, narrow, 30.0, 0.0).plan(Cloth.of(narrow, 3, 2), 0)
+  expect kinds_shown(plan)[6..] == ["ll.", "ll.", "lll", "lll"]
+}
+
+// Draws each pixel of the sheet as the first letter of its paint's kind, or a dot if it's white.
+fn kinds_shown(plan: Plan) -> List<Text> {
+  filled = fills_of(draw(plan))
+  List.filled_by(plan.cloth.view.height, row => {
+    var letters = ""
+    for column in 0..plan.cloth.view.width {
+      paint = plan.paints.first_where(it => filled.get((column, row)) == chart.hex(it.color))
+      letters.add(if paint is some(shown) { shown.kind.name[..1] } else { "." })
+    }
+
+    letters
   })
 }
 
