@@ -26,6 +26,11 @@ pub spec fn are_rows_of(rows: [Int], view: View, heights: [F64]) -> Bool {
 
 // Takes the heights in any order, and returns their lines from the top down.
 pub fn snap(view: View, heights: [F64]) -> List<ChalkLine> {
+  claim if succeeds {
+    are_rows_of(result.map(line => line.row), view, heights)
+      and every i in 1..result.size { result[i - 1].row < result[i].row }
+  }
+
   var lines = List<ChalkLine>()
   for height in heights {
     row = view.row_at(height) else fail HeightError.outside(height)

@@ -22,6 +22,8 @@ pub type Chart {
   pub readonly swatches: List<Swatch>,
 }
 
+pub spec fn Chart.rows(self) -> [Int] { @swatches.map(swatch => swatch.row) }
+
 // Whether each color is a pixel of that picture which shows nothing but sky.
 pub spec fn Chart.is_of(self, scene: Scene, picture: Panorama) -> Bool {
   identical(@view, picture.view) and 0 <= @column < @view.width and every swatch in @swatches {
@@ -73,7 +75,7 @@ pub fn Chart.of(
 
   claim match choice {
     :picked(count) => result.swatches.size == count
-    :given(asked) => result.swatches.map(swatch => swatch.row) == asked
+    :given(asked) => result.rows() == asked
   }
 
   claim result.column == column

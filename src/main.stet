@@ -32,6 +32,17 @@ fn cloth_for(options: Options, view: View) -> Cloth? {
   Cloth.of(view, width, options.square_side()) catch e { fail Mistake { message: e.message } }
 }
 
+// Fails unless every picture has the sky that its chart needs.
+fn choice_for(options: Options, scene: Scene, view: View, shots: [Shot], column: Int) -> RowChoice {
+  claim if succeeds { is_choice_of(options, view, result) }
+
+  if options.heights is some(heights) {
+    rows_at_heights(scene, view, shots, column, heights.degrees)
+  } else {
+    rows_to_pick(scene, view, shots, column, options.color_count())
+  }
+}
+
 fn rows_to_pick(
   scene: Scene,
   view: View,
@@ -142,6 +153,15 @@ fn run(options: Options) {
       and identical(shot.sun, planet.direction(shot.sun_angle, options.sun_bearing))
   }
 
+  // With --heights, each chart is read in the rows of those heights, and so no row wanders through
+  // the series.
+  claim before card.draw(paints) {
+    if options.heights is some(heights) {
+      chalk.are_rows_of(paints.rows(), paints.view, heights.degrees)
+        and every card.draw(earlier) returned _ { earlier.rows() == paints.rows() }
+    }
+  }
+
   // Each plan is of the picture that was just rendered and its chart, on the cloth that she asked
   // for.
   claim before Plan.of(scene, picture, paints, cloth, tolerance) {
@@ -183,15 +203,15 @@ fn run(options: Options) {
   scene = Scene.new(options.eye, ridge, Fog { height: options.fog }, options.haze)
   shots = series.plan(scene, view, options.sun.angles, options.sun_bearing, options.exposure)
   column = view.column_at(options.chart_at)
-  choice = if options.heights is some(heights) {
-    rows_at_heights(scene, view, shots, column, heights.degrees)
-  } else {
-    rows_to_pick(scene, view, shots, column, options.color_count())
-  }
+  choice = choice_for(options, scene, view, shots, column)
 
   folder = options.out.path()
   io.make_folders(folder)
   for index, shot in shots {
+    invariant if choice is :given(rows) {
+      every card.draw(earlier) returned _ { earlier.rows() == rows }
+    }
+
     name = file_stem(index + 1, shots.size, shot.sun_angle)
     picture = panorama.render(scene, view, shot.sun, shot.exposure)
     paints = Chart.of(scene, shot, picture, column, choice)
