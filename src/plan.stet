@@ -66,6 +66,13 @@ pub fn Plan.of(
     may_go_on(result.paints[coat.paint], coat.part, scene, chart)
   }
 
+  // Only land paint goes on the ridge's foot, which has no sky or sun in it and covers no part.
+  claim every coat in result.coats {
+    every run in coat.foot {
+      result.paints[coat.paint].kind == :land and run.is_foot(scene, picture.view, chart.shot.sun)
+    }
+  }
+
   // No sky or land is left without a paint.
   claim result.coats.map(coat => coat.part) == parts.find(scene, chart.shot.sun, picture, cloth)
 
