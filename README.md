@@ -23,6 +23,14 @@ That takes a few seconds for each angle, or twice as long in the thickest haze, 
       #acaa8c      5.82°           44.0%
       #c9a558      1.72°           32.6%
 
+Each chart picks its own heights. To read the whole series on the same chalk lines, give them:
+
+    tmp/main examples/ridge.txt --sun 9,2,-4 --heights 24,15,8,3 -o tmp/lines
+
+A height is read in the row of pixels that holds it, or the upper one on the line between two, and
+the chart gives that row's middle. Each height needs a row of its own inside the picture, where the
+chart's column shows only sky for every sun angle. Otherwise the run is refused, and names the height.
+
 A quick sketch of a hazy evening, with each picture exposed by itself, and then the whole horizon at
 dusk, with the planet's shadow rising opposite the glow:
 
@@ -43,6 +51,7 @@ straight ahead, and its meters above the valley floor. `#` begins a comment.
 | `--haze` | 1.5 | 0 is pure air, 1 is clear and 10 is very hazy |
 | `--fog` | 650 | The height of the fog's top in meters, or 0 for none |
 | `--colors` | 7 | How many colors each chart has |
+| `--heights` | each chart's own | The degrees above the horizon at which every chart is read, in any order, with commas between them. It sets the number of colors, so it can't go with `--colors` |
 | `--chart-at` | 20 | The chart's column, as a percentage of the way across |
 | `--exposure` | shared | `shared` suits the brightest picture, and `each` meters them one by one. A number of stops, as a chart prints it, matches another run or brightens this one |
 | `--sun-bearing` | 0 | The sun's degrees to the right of straight ahead. 180 lights the ridge's face |
@@ -90,8 +99,8 @@ line of the grid.
 
 The plan is also saved as a sheet, 01-sun+2-plan.svg, to open in a browser and print. It shows the
 cloth to scale with its paints and their numbers, the whole skyline, the sun's outline, the grid in
-meters and a key. It's fitted to one page, so more than about 30 squares across need paper larger
-than A4.
+meters and a key. Where ridge meets ground, it shows the square's land paint, if there is one. It's
+fitted to one page, so more than about 30 squares across need paper larger than A4.
 
 ## What's proved, and what's tested
 
@@ -113,23 +122,29 @@ Proved, and where each proof stops:
   chart's title. It's the color of one line of sight that was found to end in the sky, with no land
   or sun blended in. Telling the sky from the ridge, the ground and the sun is only tested, and so
   are the text and the card that show a chart, with the heights on them.
+- **Heights.** With `--heights`, every chart of a run is read in the same rows, from the top down:
+  the one that was found for each height, and no others. What the pictures and exposures are made
+  from doesn't depend on the heights. Finding the row that holds a height is only tested, and so is
+  that a good list isn't refused.
 - **Plans.** With `--cloth`, a run that succeeds makes as many plans as pictures, and without it,
   none. Each is of the picture just rendered, with the cloth, grid and match that were asked for.
   What the pictures, charts and exposures are made from doesn't depend on those three.
 - **A plan's paints.** Each paint is the color of its own pixel of the picture, which was found to be
   wholly of the paint's kind, and so not the sun. The chart's colors come first. Each part is read
   at one of its own pixels, and takes a paint within `--match` of that. Every pixel of a square
-  that's found to be wholly sky or wholly land gets a paint of that kind, and no other pixel gets
-  any. Telling sky from land and sun is only tested. So are which pixels a square has, which one
-  is read, which paints are chosen and taken among those that would do, and the text and the sheet
-  that show a plan, with their places, areas and skyline.
+  that's found to be wholly sky or wholly land gets a paint of that kind. Any other pixel that gets
+  a paint was found to have land at its middle and every corner, as at the ridge's foot, and gets a
+  land paint. Telling sky from land and sun is only tested. So are which pixels a square has, which
+  one is read, which paints are chosen and taken among those that would do, that all of the foot gets
+  its square's land paint, and the text and the sheet that show a plan, with their places, areas and
+  skyline.
 - **Files.** All that a run saves is the picture that it has just rendered, as a PPM of exactly its
   pixels, the card of that picture's chart, or the sheet of its plan. A run that reports a mistake
-  in the profile, the view, the grid or the number of colors has saved nothing and made no folder.
-  The files' names, and that every mistake is noticed, are only tested.
+  in the profile, the view, the grid, the heights or the number of colors has saved nothing and made
+  no folder. The files' names, and that every mistake is noticed, are only tested.
 
 Checked on every run, before anything is written: the ranges of all numbers, the size of the grid,
-and that each picture has enough sky for its chart.
+that each height has a row of its own, and that each picture has the sky that its chart needs.
 
 Only tested:
 - The light is within 2% of a slow model (src/model.tests), which follows every sunbeam and has its
@@ -152,4 +167,5 @@ Only tested:
   10 small pictures. That model shares the picture, the chart and what each line of sight ends on
   with the program.
 - A sheet's fills, grid, skyline, sun and numbers are read back from the SVG, for 60 random plans.
-- Pictures, cards and charts are the same byte for byte, with a plan and without.
+- Pictures, cards and charts are the same byte for byte, with a plan and without. So are pictures,
+  with `--heights` and without.
