@@ -125,7 +125,7 @@ Proved, and where each proof stops:
 - **Heights.** With `--heights`, every chart of a run is read in the same rows, from the top down:
   the one that was found for each height, and no others. What the pictures and exposures are made
   from doesn't depend on the heights. Finding the row that holds a height is only tested, and so is
-  that a good list isn't refused.
+  that a good list isn't refused. That those rows show only sky is checked on every run.
 - **Plans.** With `--cloth`, a run that succeeds makes as many plans as pictures, and without it,
   none. Each is of the picture just rendered, with the cloth, grid and match that were asked for.
   What the pictures, charts and exposures are made from doesn't depend on those three.
