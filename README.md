@@ -104,49 +104,46 @@ fitted to one page, so more than about 30 squares across need paper larger than 
 
 ## What's proved, and what's tested
 
-Proved, and where each proof stops:
-- **Shadow.** A point that's found to be in the shadow of the ridge or the planet gets no direct
-  sunlight, and a line of sight has no other way to look sunlight up. Its steps are in order, and
-  one ends at each edge of those shadows that was found along it. Finding the shadows and their
-  edges, and adding up the light of the steps, is only tested.
-- **Options.** A run that succeeds renders one picture for each sun angle, in order. Each is
-  rendered with the haze, fog, distance, eye, bearing and view that were asked for, and with tables
-  that were worked out for that haze. Reading the command line and the profile, and what each option
-  then does to the light, is only tested.
-- **Exposure.** Every picture of a run is rendered with the same exposure, unless the choice is
-  `each`. If it's a number, that's the one. A series is planned so that `each` gives a picture its
-  own meter reading, and `shared` gives them all the brightest one's. The meter itself, and how an
-  exposure turns light into color, are only tested.
-- **Charts.** A chart has exactly the number of colors asked for, all from different rows. Each is
-  a pixel of the picture that was rendered for that scene, with the sun and the exposure in the
-  chart's title. It's the color of one line of sight that was found to end in the sky, with no land
-  or sun blended in. Telling the sky from the ridge, the ground and the sun is only tested, and so
-  are the text and the card that show a chart, with the heights on them.
-- **Heights.** With `--heights`, every chart of a run is read in the same rows, from the top down:
-  the one that was found for each height, and no others. What the pictures and exposures are made
-  from doesn't depend on the heights. Finding the row that holds a height is only tested, and so is
-  that a good list isn't refused. That those rows show only sky is checked on every run.
-- **Plans.** With `--cloth`, a run that succeeds makes as many plans as pictures, and without it,
-  none. Each is of the picture just rendered, with the cloth, grid and match that were asked for.
-  What the pictures, charts and exposures are made from doesn't depend on those three.
-- **A plan's paints.** Each paint is the color of its own pixel of the picture, which was found to be
-  wholly of the paint's kind, and so not the sun. The chart's colors come first. Each part is read
-  at one of its own pixels, and takes a paint within `--match` of that. Every pixel of a square
-  that's found to be wholly sky or wholly land gets a paint of that kind. Any other pixel that gets
-  a paint was found to have land at its middle and every corner, as at the ridge's foot, and gets a
-  land paint. Telling sky from land and sun is only tested. So are which pixels a square has, which
-  one is read, which paints are chosen and taken among those that would do, that all of the foot gets
-  its square's land paint, and the text and the sheet that show a plan, with their places, areas and
-  skyline.
-- **Files.** All that a run saves is the picture that it has just rendered, as a PPM of exactly its
-  pixels, the card of that picture's chart, or the sheet of its plan. A run that reports a mistake
-  in the profile, the view, the grid, the heights or the number of colors has saved nothing and made
-  no folder. The files' names, and that every mistake is noticed, are only tested.
+Proved:
+- **Shadow.** Air in the shadow of the ridge or the planet gets no direct sunlight. A line of sight
+  is cut into steps, in order, and one ends at each edge of those shadows.
+- **Options.** A run that succeeds renders one picture for each sun angle, in order, with the ridge,
+  haze, fog, distance, eye, bearing and view that were asked for. Its tables are for that haze.
+- **Exposure.** All the pictures of a run have the same exposure: the number given, or with `shared`,
+  the one metered for the brightest picture. With `each`, every picture has its own.
+- **Charts.** A chart has exactly the number of colors asked for, all from different rows. Each is a
+  pixel of that picture's sky, with no land or sun blended in.
+- **Heights.** With `--heights`, every chart of a run is read in the same rows, one for each height,
+  from the top down.
+- **Plans.** With `--cloth`, a run that succeeds makes a plan of each picture, with the cloth, grid
+  and match that were asked for. Other runs make none.
+- **A plan's paints.** Each paint is a pixel of the picture's sky or land, and never of the sun. The
+  chart's colors come first. A square's pixels that are wholly sky get a sky paint, and those that
+  are wholly land get a land paint. Others are painted only where ridge meets ground, with land paint.
+- **Match.** A square's sky is read at one of its pixels, and so is its land. The paint is within
+  `--match` of that one pixel. The rest of the square can be much further from it.
+- **The same pictures.** The heights play no part in making the pictures and exposures. The cloth,
+  grid and match play no part in those, or in the charts.
+- **Files.** A run saves nothing but its pictures, pixel for pixel, their cards and their sheets. One
+  that reports a mistake in the profile, the view, the grid, the heights or the number of colors has
+  saved nothing and made no folder.
+
+The proofs don't cover these jobs, which are only tested:
+- Reading the command line and the profile, noticing every mistake, and refusing nothing that's good.
+- Finding the shadows and their edges, adding up the light, metering it and turning it into color.
+- Telling sky, land and sun apart. A pixel is judged by its middle and four corners, so in a sketch,
+  one that counts as sky can hide a thin spire or the sun's disc.
+- Finding the row that holds a height, and the pixels that make up a square.
+- In a plan, choosing which pixels are read, and which paints are used among those that would do.
+  Also filling in everywhere that ridge meets ground.
+- All that's printed, or drawn on a card or a sheet, including heights, places, areas and the skyline.
+- Saving every one of the files, under the right name.
 
 Checked on every run, before anything is written: the ranges of all numbers, the size of the grid,
-that each height has a row of its own, and that each picture has the sky that its chart needs.
+that each height has a row of its own, and that each picture has the sky that its chart needs, at
+every height that was given.
 
-Only tested:
+What the tests show:
 - The light is within 2% of a slow model (src/model.tests), which follows every sunbeam and has its
   own ridge, ground and fog. That's tried on the sky, the sun's disc, the land and the shadow in
   front of the ridge, from noon to night and in haze up to 100, and on 1,000 random lines of sight
