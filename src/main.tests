@@ -821,5 +821,61 @@ test "the heights that a chart printed give the same chart, card, plan and sheet
   })
 }
 
+const low_ridge = "-6000 0\n-2000 700\n0 400\n2000 650\n6000 0\n"
+
+test "a picture that's saved without a plan loses its old sheet, but not in a refused run"
+    with scenarios {
+  set_time_limit(120s)
+  scenarios.run(main, autostart: false, files: [("ridge", low_ridge)], () => {
+    command = "ridge -o out --sun 6 --fog 200"
+    planned = run_command("{command} --width 160 --heights 20.2,4.2 --cloth 8 --grid 2 --match 30")
+    expect planned.exit_code == 0 and planned.stderr == ""
+    expect planned.stdout == """
+      01-sun+6: Sun at 6°, exposure 3.9
+        color    elevation  up the picture
+        #8ea7be     20.25°           84.0%
+        #ccceb3      4.25°           39.6%
+
+      Cloth 8.00 by 3.60 m, in squares of 2.00 m
+        paint  color    kind  across      up      area
+            1  #8ea7be  sky     1.63    3.03     12.80
+            2  #ccceb3  sky     1.63    1.43      0.00
+            3  #f9e89c  sky     4.98    1.03      4.19
+            4  #dec98c  sky     0.98    1.03      4.20
+            5  #dac186  land    0.98    0.88      3.38
+            6  #f9e795  land    3.13    0.88      3.17
+        squares
+          1   1   1   1
+        4/5 3/6 3/6 4/5
+        across  skyline
+          0.00     0.90
+          2.00     0.90
+          4.00     0.90
+          6.00     0.90
+          8.00     0.90
+
+
+      """
+
+    old_sheet = read_file("out/01-sun+6-plan.svg") else panic("the sheet wasn't written")
+    refused = run_command("{command} --width 500 --bottom 5 --heights 24,4.99")
+    expect refused.exit_code == 2 and refused.stdout == "" and refused.stderr.contains("4.99")
+    expect read_file("out/01-sun+6-plan.svg") == old_sheet
+
+    hazy = run_command("{command} --haze 20 --width 160 --heights 20.2,4.2")
+    expect scenarios.count_files_containing("Cloth 8.00") == 0
+    expect hazy.exit_code == 0
+    expect hazy.stderr == "skies: removed an earlier run's sheet, out/01-sun+6-plan.svg\n"
+    expect hazy.stdout == """
+      01-sun+6: Sun at 6°, exposure 4.1
+        color    elevation  up the picture
+        #c0baa9     20.25°           84.0%
+        #dcba79      4.25°           39.6%
+
+
+      """
+  })
+}
+
 expect file_stem(3, 5, -0.0) == "03-sun+0"
 expect file_stem(3, 120, -2.5) == "003-sun-2.5"
