@@ -110,6 +110,12 @@ spec fn is_cloth_of(options: Options, cloth: Cloth) -> Bool {
     and cloth.side == (options.grid else 0.5)
 }
 
+spec fn has_no_old_sheet(options: Options, index: Int) -> Bool {
+  angle = options.sun.angles[index]
+  path = sheet_path(options.out.path(), file_stem(index + 1, options.sun.angles.size, angle))
+  io.save(path, _, _) returned _ or io.remove(path, _) returned _ or io.exists(path) returned false
+}
+
 fn run(options: Options) {
   // Every picture of a series is rendered with the same exposure, unless the painter asks
   // otherwise.
@@ -192,6 +198,11 @@ fn run(options: Options) {
       and io.save.calls.size == 2 * options.sun.angles.size + Plan.of.calls.size
   }
 
+  // No picture is left with an earlier run's sheet: that was replaced, removed or never there.
+  claim if succeeds {
+    every index in 0..options.sun.angles.size { has_no_old_sheet(options, index) }
+  }
+
   claim if fails Mistake(_) { io.make_folders never called and io.save never called }
 
   view = View.of(options.width, options.span, options.bottom, options.top) else fail Mistake {
@@ -208,6 +219,7 @@ fn run(options: Options) {
   folder = options.out.path()
   io.make_folders(folder)
   for index, shot in shots {
+    invariant every done in 0..index { has_no_old_sheet(options, done) }
     invariant if choice is :given(rows) {
       every card.draw(earlier) returned _ { earlier.rows() == rows }
     }
@@ -220,7 +232,7 @@ fn run(options: Options) {
     io.write_stdout("{name}: {paints.to_text()}\n")
     if asked_cloth is some(cloth) {
       layout = Plan.of(scene, picture, paints, cloth, options.match_levels())
-      io.save("{folder}/{name}-plan.svg", sheet.draw(layout))
+      io.save(sheet_path(folder, name), sheet.draw(layout))
       io.write_stdout("{layout.to_text()}\n")
     }
   }
@@ -231,6 +243,8 @@ fn file_stem(number: Int, count: Int, sun_angle: F64) -> Text {
   sign = if sun_angle < 0.0 { "-" } else { "+" }
   "{number.zero_pad(max("{count}".size, 2))}-sun{sign}{sun_angle.abs()}"
 }
+
+fn sheet_path(folder: Path, name: Str) -> Path { "{folder}/{name}-plan.svg" }
 
 fn main() -> u8 {
   options = cli.read<Options>("skies", reject_repeats: true) catch e { return cli.report(e) }
