@@ -1,9 +1,7 @@
 # Notes
 
 ## Open questions about the spec
-- **What should happen when a height isn't sky in some picture of a series?** The ridge, the ground or
-  the sun's disc may be in its row. Reading it anyway would break rule 4, leaving it out rule 3, and
-  moving it rule 11. So the whole run is refused, and the message names the height and the sun's angle.
+None.
 
 ## Rules that must always hold
 1. Air in the shadow of the ridge or the planet gets no direct sunlight.
@@ -22,6 +20,7 @@
 11. With `--heights`, every chart of a series is read in the same rows, those of the heights that I
     gave.
 12. Choosing heights changes no picture or exposure.
+13. After a run succeeds, none of its pictures has an earlier run's sheet under its name.
 
 ## Other rules that a painter would notice
 - A color's heights are where it lies in the sky: its angle above the horizon, and how far up the
@@ -67,8 +66,11 @@
 - A picture has a whole number of rows, so its bottom edge can be half a pixel from `--bottom`.
 - An option that's given twice is a mistake.
 - A run replaces files of the same names in its folder, and leaves the others, even an earlier
-  series or an earlier run's plans. If a write fails, the run stops, and the files before it stay.
-  That includes printing a chart or a plan, as after `| head`.
+  series. If a write fails, the run stops, and the files before it stay. That includes printing a
+  chart or a plan, as after `| head`. So a run that fails can leave an old sheet beside a new picture.
+- Without `--cloth`, a picture's old sheet is removed as soon as the picture is saved, and nothing else
+  is ever removed. If the sheet is a link, just the link goes. A folder of that name stays, and the run
+  stops with 1.
 - The spec gives no ranges, so these are where the model stops making sense: heights up to 20 km, an
   eye at least 1 m up, a ridge from 1 m to 500 km ahead and within 500 km to either side, haze up to
   100, exposures within 100 stops of 0, and a picture of 1 to 360 degrees with at most 20,000 pixels

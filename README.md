@@ -62,7 +62,8 @@ straight ahead, and its meters above the valley floor. `#` begins a comment.
 | `--grid` | 0.5 | A square's side, from 0.1 to 100 meters in whole centimeters. It has to be at least two pixels, and give at most 200 squares across and up |
 | `--match` | 12 | How far a paint may be from the picture in red, green or blue, from 0 to 255 levels. Like `--grid`, it needs `--cloth` |
 
-It exits with 2 for a mistake in the options or the profile, and with 1 if it can't write.
+It exits with 2 for a mistake in the options or the profile, and with 1 if it can't write, or can't
+remove an old sheet.
 
 **Dusk and thick haze come out too dim,** because light that has bounced more than once is only
 estimated. Against following every bounce, the sky's green in the default haze is within 10% while
@@ -102,6 +103,9 @@ cloth to scale with its paints and their numbers, the whole skyline, the sun's o
 meters and a key. Where ridge meets ground, it shows the square's land paint, if there is one. It's
 fitted to one page, so more than about 30 squares across need paper larger than A4.
 
+A run without `--cloth` removes any old sheet of each picture that it saves, and names it on standard
+error.
+
 ## What's proved, and what's tested
 
 Proved:
@@ -126,7 +130,10 @@ Proved:
   grid and match play no part in those, or in the charts.
 - **Files.** A run saves nothing but its pictures, pixel for pixel, their cards and their sheets. One
   that reports a mistake in the profile, the view, the grid, the heights or the number of colors has
-  saved nothing and made no folder.
+  saved nothing, removed nothing and made no folder.
+- **Old sheets.** For each of its pictures, a run that succeeds has saved a new sheet, removed the old
+  one or found none. It only removes what has the sheet's name of a picture that it has just saved
+  without a plan.
 
 The proofs don't cover these jobs, which are only tested:
 - Reading the command line and the profile, noticing every mistake, and refusing nothing that's good.
@@ -137,7 +144,8 @@ The proofs don't cover these jobs, which are only tested:
 - In a plan, choosing which pixels are read, and which paints are used among those that would do.
   Also filling in everywhere that ridge meets ground.
 - All that's printed, or drawn on a card or a sheet, including heights, places, areas and the skyline.
-- Saving every one of the files, under the right name.
+- Saving every one of the files, under the right name. Reporting a removed sheet, and sparing a folder
+  that has a sheet's name.
 
 Checked on every run, before anything is written: the ranges of all numbers, the size of the grid,
 that each height has a row of its own, and that each picture has the sky that its chart needs, at

@@ -1,5 +1,6 @@
 // The command `skies`. This is the only module that reads or writes anything.
 import cli
+import file_details
 import io
 import system
 import ./card
@@ -182,13 +183,22 @@ fn run(options: Options) {
 
   // All that's saved is the picture that was just rendered, the card of the chart made from it, or
   // the sheet of its plan.
-  claim never uses files except [files.read, io.make_folders, io.save]
+  claim never uses files except [files.read, io.make_folders, io.save, io.remove]
   claim before io.save(_, bytes) {
     last panorama.render returned picture
       and last Chart.of(picture: picture) returned paints
       and (bytes == picture.to_ppm()
         or bytes == card.draw(paints).bytes
         or (last Plan.of(picture: picture) returned layout and bytes == sheet.draw(layout).bytes))
+  }
+
+  // All that's removed is the sheet of a picture that has just been saved without a plan.
+  claim before io.remove(removed, _) {
+    options.cloth is none
+      and last file_stem returned name
+      and identical(removed, sheet_path(options.out.path(), name))
+      and last io.save(saved, _, _) returned _
+      and identical(saved, picture_path(options.out.path(), name))
   }
 
   // No angle is skipped, and after a mistake nothing has been written.
@@ -203,7 +213,9 @@ fn run(options: Options) {
     every index in 0..options.sun.angles.size { has_no_old_sheet(options, index) }
   }
 
-  claim if fails Mistake(_) { io.make_folders never called and io.save never called }
+  claim if fails Mistake(_) {
+    io.make_folders never called and io.save never called and io.remove never called
+  }
 
   view = View.of(options.width, options.span, options.bottom, options.top) else fail Mistake {
     message: "--width, --span, --top and --bottom have to give a picture of 1 to 20000 rows",
@@ -227,7 +239,8 @@ fn run(options: Options) {
     name = file_stem(index + 1, shots.size, shot.sun_angle)
     picture = panorama.render(scene, view, shot.sun, shot.exposure)
     paints = Chart.of(scene, shot, picture, column, choice)
-    io.save("{folder}/{name}.ppm", picture.to_ppm())
+    io.save(picture_path(folder, name), picture.to_ppm())
+    if asked_cloth is none { remove_old_sheet(sheet_path(folder, name)) }
     io.save("{folder}/{name}.svg", card.draw(paints))
     io.write_stdout("{name}: {paints.to_text()}\n")
     if asked_cloth is some(cloth) {
@@ -244,7 +257,18 @@ fn file_stem(number: Int, count: Int, sun_angle: F64) -> Text {
   "{number.zero_pad(max("{count}".size, 2))}-sun{sign}{sun_angle.abs()}"
 }
 
+fn picture_path(folder: Path, name: Str) -> Path { "{folder}/{name}.ppm" }
+
 fn sheet_path(folder: Path, name: Str) -> Path { "{folder}/{name}-plan.svg" }
+
+fn remove_old_sheet(path: Path) {
+  if not io.exists(path) { return }
+
+  // A folder is no sheet, and io.remove would take an empty one.
+  if file_details.metadata(path, follow: false)?.kind == :folder { fail io.error(path, :is_folder) }
+  io.remove(path)
+  io.print_error("skies: removed an earlier run's sheet, {path}")
+}
 
 fn main() -> u8 {
   options = cli.read<Options>("skies", reject_repeats: true) catch e { return cli.report(e) }

@@ -877,5 +877,34 @@ test "a picture that's saved without a plan loses its old sheet, but not in a re
   })
 }
 
+test "only the sheets of the pictures that were saved are removed, and each is named"
+    with scenarios {
+  set_time_limit(120s)
+  with_tool(() => {
+    removed = ["01-sun+5-plan.svg", "03-sun-1.5-plan.svg"]
+    kept = ["02-sun+5-plan.svg", "01-sun+5-plan.svg.bak", "04-sun-4-plan.svg", "05-sun-6-plan.svg"]
+    for file in removed[..] + kept[..] { write_file("out/{file}", "old") }
+    write_file("out/04-sun-4.ppm/in-the-way", "")
+    outcome = skies("--sun 5,3,-1.5,-4,-6")
+    [first, second, failure] = outcome.stderr.lines() else panic("there are three lines")
+    expect first.ends_with(removed[0]) and second.ends_with(removed[1])
+    expect outcome.exit_code == 1 and failure.contains("04-sun-4.ppm")
+    expect removed.all(file => read_file("out/{file}") is none)
+    expect kept.all(file => read_file("out/{file}") == "old")
+  })
+}
+
+test "a sheet that can't be removed stops the run" with scenarios {
+  set_time_limit(120s)
+  file = each("out/01-sun+5-plan.svg", "out/01-sun+5-plan.svg/in-a-folder")
+  with_tool(() => {
+    write_file(file, "old")
+    scenarios.main_host().edit_disk(disk => disk.denied.push(file))
+    outcome = skies("--sun 5,3")
+    expect outcome.exit_code == 1 and outcome.stderr.contains("01-sun+5-plan.svg")
+    expect not outcome.stderr.contains("removed") and read_file(file) == "old"
+  })
+}
+
 expect file_stem(3, 5, -0.0) == "03-sun+0"
 expect file_stem(3, 120, -2.5) == "003-sun-2.5"

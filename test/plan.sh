@@ -32,3 +32,16 @@ grep -F 'Cloth 100.00 by 0.06 m' out
 "$PROGRAM" ridge --sun 3 --width 10 --span 1 --bottom -90 --top 90 \
   --cloth 100 --grid 100 -o tall-plan > out
 grep -F 'Cloth 100.00 by 18000.00 m' out
+
+# Without a plan, a link in the sheet's place goes, but not what it leads to. A folder there stays,
+# even an empty one.
+mkdir linked
+ln -s ../plan/01-sun+3-plan.svg linked/01-sun+3-plan.svg
+mkdir linked/02-sun+2-plan.svg
+code=0
+"$PROGRAM" ridge --sun 3,2 --width 40 -o linked > out 2> err || code=$?
+test "$code" = 1
+grep -F "removed an earlier run's sheet, linked/01-sun+3-plan.svg" err
+test ! -L linked/01-sun+3-plan.svg
+test -f plan/01-sun+3-plan.svg
+test -d linked/02-sun+2-plan.svg
