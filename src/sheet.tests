@@ -182,6 +182,56 @@ test "the skyline is drawn for every column, and the sun's outline where it was 
   })
 }
 
+// A straight piece of a line, in pixels from the picture's top left.
+type Segment { from: Vec2<F64>, to: Vec2<F64> }
+
+fn Segment.is_near(self, point: Vec2<F64>) -> Bool {
+  along = @to - @from
+  share = if @to == @from { 0.0 } else { (point - @from).dot(along) / along.length_squared() }
+  (@from.mix(@to, share.clamp(0.0, 1.0)) - point).length() <= 2.0
+}
+
+// All of the sheet's black lines, which are those that outline the land.
+fn land_lines(svg: Str) -> List<Segment> {
+  svg.lines()
+    .filter(line => line.starts_with("<path") and line.contains("stroke=\"#000\""))
+    .flat_map(element => segments_of(element))
+}
+
+fn segments_of(element: Str) -> List<Segment> {
+  var path = attribute(element, "d"), segments = List<Segment>(), from = vec2(0.0, 0.0)
+  for letter in ["M", "H", "V", "L"] { path = path.replace(letter, ";{letter}") }
+  for command in path.split(';').list()[1..] {
+    to = match command[1..].words().filter_map(word => word.to_float()) {
+      [x] if command[0] == 'H' => vec2(x, from.y)
+      [y] => vec2(from.x, y)
+      [x, y] => vec2(x, y)
+      else => panic("{command} has the wrong numbers")
+    }
+
+    if command[0] != 'M' { segments.push(Segment { from, to }) }
+    from = to
+  }
+
+  segments
+}
+
+test "a ridge below the horizon has its crest drawn, even in fog, but not its foot" {
+  set_time_limit(120s)
+  crest = profile.parse("-6000 0\n-2000 700\n0 400\n2000 650\n6000 0") catch _ {
+    panic("the profile is valid")
+  }
+
+  scene = Scene.new(900.0, Ridge.new(crest, 10_000.0), Fog { height: 200.0 }, 1.5)
+  view = View.of(800, 80.0, -6.0, 0.0) else panic("it has 60 rows")
+  lines = land_lines(draw(Sample.of(scene, view, 6.0, 0.0).plan(Cloth.of(view, 8, 1), 12)))
+
+  // A pixel is a centimeter. On a cloth that went down to -10 degrees, the top would be 1 m up.
+  for (across, up, is_drawn) in [(287.0, 88.0, true), (400.0, 71.0, true), (400.0, 48.0, false)] {
+    expect lines.any(line => line.is_near(vec2(across, 100.0 - up))) == is_drawn
+  }
+}
+
 test "each part has its number in its square, clear of all the others, and on the part if that's large" {
   set_time_limit(120s)
   for_drawn_sheets((_, plan, svg) => {
