@@ -1,9 +1,11 @@
 // These tests read back what a sheet shows.
-import random
+import random { Rng }
+import vectors { vec3 }
 import ./disc
 import ./fog { Fog }
 import ./plan_model { Sample }
-import ./profile
+import ./planet
+import ./profile { Profile }
 import ./ridge { Ridge }
 import ./scene { Scene }
 import ./view { View }
@@ -229,6 +231,75 @@ test "a ridge below the horizon has its crest drawn, even in fog, but not its fo
   // A pixel is a centimeter. On a cloth that went down to -10 degrees, the top would be 1 m up.
   for (across, up, is_drawn) in [(287.0, 88.0, true), (400.0, 71.0, true), (400.0, 48.0, false)] {
     expect lines.any(line => line.is_near(vec2(across, 100.0 - up))) == is_drawn
+  }
+}
+
+// It may have cliffs at its ends, stretches with no height, and very thin spires and notches.
+fn drawn_profile(edit rng: Rng) -> Profile {
+  var text = "", position = -rng.below(5_000)
+  for _ in 0..10 {
+    text.add("{position} {max(rng.below(2_000) - 600, 0)}\n")
+    position += 1 + rng.below([10, 2_000][rng.below(2)])
+  }
+
+  profile.parse(text) catch _ { panic("the profile is valid") }
+}
+
+// A slow model of the crest and the cliffs, wherever they're above the ground and not behind the
+// planet. It walks along the profile in short steps, and shares nothing of the program's ridge.
+fn crest_in_sight(crest: Profile, distance: F64, eye_height: F64, view: View) -> List<Segment> {
+  stations = crest.stations.map(it => vec2(F64(it.position), F64(it.height)))
+  corners = [vec2(stations[0].x, 0.0)] + stations + [vec2(stations[stations.size - 1].x, 0.0)]
+  eye = planet.overhead(eye_height)
+  var segments = List<Segment>()
+  for i in 1..corners.size {
+    steps = List.filled_by(101, step => {
+      spot = corners[i - 1].mix(corners[i], F64(step) / 100.0)
+      z = ((planet.radius + spot.y).powi(2) - spot.x.powi(2) - distance.powi(2)).sqrt()
+      offset = vec3(spot.x, distance, z) - eye
+      ray = planet.Ray { origin: eye, direction: offset / offset.length() }
+      is_seen = spot.y > 0.0 and offset.length() < (ray.distance_to_ground() else F64.infinity())
+      (view.place_of(ray.direction), is_seen)
+    })
+
+    for at in 1..steps.size {
+      ((from, is_from_seen), (to, is_to_seen)) = (steps[at - 1], steps[at])
+      if is_from_seen or is_to_seen { segments.push(Segment { from, to }) }
+    }
+  }
+
+  segments
+}
+
+// The points of these lines that are in the picture, and over two pixels from all of the others.
+fn strays(lines: [Segment], others: [Segment], view: View) -> List<Vec2<F64>> {
+  lines.flat_map(line => [line.from, line.from.mix(line.to, 0.5), line.to]).filter(point => {
+    0.0 <= point.x <= F64(view.width)
+      and 0.0 <= point.y <= F64(view.height)
+      and not others.any(other => other.is_near(point))
+  })
+}
+
+test "all of the crest that's in view is drawn, against sky or ground, and no other line is added" {
+  set_time_limit(120s)
+  var rng = random.new(u64(each(0..10))), judged = 0
+  crest = drawn_profile(edit rng)
+  distance = 1_000.0 * F64(100.0).pow(rng.float().powi(2))
+  eye_height = F64(8_000.0).pow(rng.float().sqrt())
+  scene = Scene.new(eye_height, Ridge.new(crest, distance), Fog { height: 300.0 }, 1.0)
+  while judged < 4 {
+    span = 3.0 * F64(120.0).pow(rng.float())
+    height = min(span * (0.3 + rng.float()), 90.0)
+    top = height * rng.float()
+    view = View.of(60, span, top - height, top) else panic("it has rows")
+    if chart.sky_rows(scene, view, planet.direction(-9.0, 0.0), 1).is_empty() { continue }
+
+    svg = draw(Sample.of(scene, view, -9.0, 0.0).plan(Cloth.of(view, 8, 2), 255))
+    (lines, skyline) = (land_lines(svg), segments_of(elements_of(svg, "skyline")[1]))
+    modeled = crest_in_sight(crest, distance, eye_height, view)
+    expect strays(modeled, lines, view).first() is none
+    expect strays(lines.filter(line => not skyline.has(line)), modeled, view).first() is none
+    judged += 1
   }
 }
 
