@@ -21,6 +21,7 @@ None.
     gave.
 12. Choosing heights changes no picture or exposure.
 13. After a run succeeds, none of its pictures has an earlier run's sheet under its name.
+14. A sheet shows all of the crest that's in view, against sky or ground.
 
 ## Other rules that a painter would notice
 - A color's heights are where it lies in the sky: its angle above the horizon, and how far up the
@@ -102,6 +103,8 @@ In a plan:
   paint, if the square has one. That goes for the ridge's foot, and for any of its outline that has
   ground behind it. Other pixels that belong to neither part stay white: the sun's disc, and a thin
   line where sky meets land. None of these counts in a paint's area.
+- The sheet also outlines a spire or a notch that's too thin for the skyline, even if the picture's
+  pixels miss it. A stretch of the profile whose height is 0 is no crest, and gets no line.
 - The sheet outlines the sun's true rim wherever the land doesn't hide it, even in thick fog or in a
   sketch whose pixels miss the disc.
 - Sky's numbers are black and land's are white. The number of a sliver can spill over its square's

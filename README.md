@@ -100,8 +100,10 @@ line of the grid.
 
 The plan is also saved as a sheet, 01-sun+2-plan.svg, to open in a browser and print. It shows the
 cloth to scale with its paints and their numbers, the whole skyline, the sun's outline, the grid in
-meters and a key. Where ridge meets ground, it shows the square's land paint, if there is one. It's
-fitted to one page, so more than about 30 squares across need paper larger than A4.
+meters and a key. The crest and any end cliff get a line like the skyline's where they have ground
+behind them, even in fog, and so does a spire that's too thin for the skyline. The ridge's foot gets
+none. Where ridge meets ground, the sheet shows the square's land paint, if there is one. It's fitted
+to one page, so more than about 30 squares across need paper larger than A4.
 
 A run without `--cloth` removes any old sheet of each picture that it saves, and names it on standard
 error.
@@ -143,7 +145,8 @@ The proofs don't cover these jobs, which are only tested:
 - Finding the row that holds a height, and the pixels that make up a square.
 - In a plan, choosing which pixels are read, and which paints are used among those that would do.
   Also filling in everywhere that ridge meets ground.
-- All that's printed, or drawn on a card or a sheet, including heights, places, areas and the skyline.
+- All that's printed, or drawn on a card or a sheet, including heights, places, areas, the skyline
+  and the crest.
 - Saving every one of the files, under the right name. Reporting a removed sheet, and sparing a folder
   that has a sheet's name.
 
@@ -172,5 +175,7 @@ What the tests show:
   10 small pictures. That model shares the picture, the chart and what each line of sight ends on
   with the program.
 - A sheet's fills, grid, skyline, sun and numbers are read back from the SVG, for 60 random plans.
+- All of the crest that's in view is within two pixels of a line on the sheet, and the land has no
+  other lines but the skyline, in 40 views of 10 random ridges.
 - Pictures, cards and charts are the same byte for byte, with a plan and without. So are pictures,
   with `--heights` and without.

@@ -1,7 +1,8 @@
 // Outlines the sun's disc in a picture. It follows the rim itself, because a sketch's pixels can
 // miss the disc, and because a panorama stretches it near the zenith and splits it at the seam.
 import math { tau }
-import vectors { Vec2, vec3 }
+import vectors { vec3 }
+import ./pen { Stroke }
 import ./planet { Direction }
 import ./scene { Scene, sun_radius }
 import ./view { View }
@@ -11,20 +12,15 @@ const rim_pieces = 1440
 
 // Returns the stretches of the rim that the land doesn't hide, in pixels from the top left. One may
 // end just outside the picture.
-pub fn outline(scene: Scene, view: View, sun: Direction) -> List<List<Vec2<F64>>> {
+pub fn outline(scene: Scene, view: View, sun: Direction) -> List<Stroke> {
   rim = List.filled_by(rim_pieces + 1, at => on_rim(sun, tau * F64(at) / F64(rim_pieces)))
-  var strokes = List<List<Vec2<F64>>>()
+  var strokes = List<Stroke>()
   for at in 0..rim_pieces {
     ends = [rim[at], rim[at + 1]]
     if ends.any(look => scene.surface_toward(look, sun) is :ridge | :ground) { continue }
 
     (from, to) = (view.place_of(ends[0]), view.place_of(ends[1]))
-    if not view.may_show_line(from, to) { continue }
-    if edit strokes.last() is some(stroke) and stroke.last() == from {
-      stroke.push(to)
-    } else {
-      strokes.push([from, to])
-    }
+    if view.may_show_line(from, to) { pen.add_line(edit strokes, from, to) }
   }
 
   strokes

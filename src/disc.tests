@@ -1,3 +1,4 @@
+import vectors { Vec2 }
 import ./fog { Fog }
 import ./profile
 import ./ridge { Ridge }

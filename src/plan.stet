@@ -1,12 +1,13 @@
 // The plan of one picture: which paint goes on each part of each square of the cloth.
 import parallel
-import vectors { Vec2 }
 import ./chart { Chart }
 import ./cloth { Cloth, Pixel, SquareMeters }
+import ./crest
 import ./disc
 import ./paints { Tolerance }
 import ./panorama { Panorama }
 import ./parts { Part, Reading, Run }
+import ./pen { Stroke }
 import ./scene { Scene, Surface }
 
 // A part, and the position of its paint among the plan's. On the sheet, a land part's paint also
@@ -20,8 +21,9 @@ pub type Plan {
   pub readonly cloth: Cloth,
   pub readonly paints: List<Reading>,
   pub readonly coats: List<Coat>,
-  pub readonly skyline: List<Int>,  // In pixels from the bottom edge, for each column.
-  pub readonly sun_outline: List<List<Vec2<F64>>>,
+  pub readonly skyline: List<Int>,           // In pixels from the bottom edge, for each column.
+  pub readonly crest_outline: List<Stroke>,  // What the skyline leaves out.
+  pub readonly sun_outline: List<Stroke>,
 }
 
 // What the pixel's middle shows, in the chart's picture.
@@ -108,8 +110,9 @@ pub fn Plan.of(
   })
 
   skyline = parts.skyline(scene, picture.view, chart.shot.sun)
+  crest_outline = crest.outline(scene, picture.view, skyline)
   sun_outline = disc.outline(scene, picture.view, chart.shot.sun)
-  Plan { title: chart.title(), cloth, paints: chosen, coats, skyline, sun_outline }
+  Plan { title: chart.title(), cloth, paints: chosen, coats, skyline, crest_outline, sun_outline }
 }
 
 // How much of the cloth each paint covers.

@@ -14,7 +14,7 @@ const longest_piece = 1_000.0
 
 // The outline goes from left to right. It starts and ends on the ground, so a profile whose end is
 // higher than that ends in a cliff.
-pub type Ridge { distance: F64, outline: List<Point>, summit_z: F64 }
+pub type Ridge { distance: F64, pub readonly outline: List<Point>, summit_z: F64 }
 
 pub fn Ridge.new(profile: Profile, distance: Distance) -> Ridge {
   stations = profile.stations

@@ -27,8 +27,8 @@ pub type EyeHeight = F64 where 1.0 <= it <= 20_000.0, "has to be from 1 to 20000
 
 // All that stays the same while the sun moves.
 pub type Scene {
-  eye: Point,
-  ridge: Ridge,
+  pub readonly eye: Point,
+  pub readonly ridge: Ridge,
   fog: Fog,
   haze: Haze,
   absorption: Absorption,

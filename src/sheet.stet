@@ -5,6 +5,7 @@ import ./chart
 import ./cloth { Block, Cloth, Meters }
 import ./numbering
 import ./parts { Kind, Run }
+import ./pen { Stroke }
 import ./plan { Plan }
 
 const margin = 80
@@ -59,8 +60,9 @@ pub fn draw(plan: Plan) -> Text {
     <svg width="{frame.width().to_fixed(3)}" height="{frame.height().to_fixed(3)}" viewBox="0 0 {view.width} {view.height}" preserveAspectRatio="none">
     <g id="parts" shape-rendering="crispEdges">
     {fills(plan)}</g>
+    {edged_line("crest", path_of(plan.crest_outline), "#000", 1.5 / frame.scale)}
     {edged_line("skyline", skyline_path(plan), "#000", 1.5 / frame.scale)}
-    {edged_line("sun", sun_path(plan), "#c40", 1.5 / frame.scale)}
+    {edged_line("sun", path_of(plan.sun_outline), "#c40", 1.5 / frame.scale)}
     </svg>
     {grid(frame)}<g id="numbers" font-weight="bold" text-anchor="middle" stroke-width="3" stroke-linejoin="round" paint-order="stroke">
     {numbers(plan, frame)}</g>
@@ -120,9 +122,9 @@ fn skyline_path(plan: Plan) -> Text {
   path
 }
 
-fn sun_path(plan: Plan) -> Text {
+fn path_of(strokes: [Stroke]) -> Text {
   var path = ""
-  for stroke in plan.sun_outline {
+  for stroke in strokes {
     path.add("M{stroke.map(point => "{point.x.to_fixed(3)} {point.y.to_fixed(3)}").join("L")}")
   }
 

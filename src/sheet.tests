@@ -234,6 +234,18 @@ test "a ridge below the horizon has its crest drawn, even in fog, but not its fo
   }
 }
 
+test "a cliff that rises far above the painter is drawn down to the ground" {
+  crest = profile.parse("0 3000\n5000 3000") catch _ { panic("the profile is valid") }
+  scene = Scene.new(500.0, Ridge.new(crest, 2_000.0), Fog { height: 0.0 }, 1.0)
+  view = View.of(20, 20.0, -20.0, 5.0) else panic("it has 25 rows")
+  lines = land_lines(draw(Sample.of(scene, view, 6.0, 0.0).plan(Cloth.of(view, 1, 1), 12)))
+
+  // Its foot is 14 degrees down, which is 19 pixels from the top.
+  for y in [0.0, 5.0, 10.0, 15.0, 19.0, 22.0] {
+    expect lines.any(line => line.is_near(vec2(10.0, y))) == (y <= 19.0)
+  }
+}
+
 // It may have cliffs at its ends, stretches with no height, and very thin spires and notches.
 fn drawn_profile(edit rng: Rng) -> Profile {
   var text = "", position = -rng.below(5_000)
