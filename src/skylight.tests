@@ -1,4 +1,8 @@
 import random { Rng }
+import ./bounces { Tracer }
+import ./fog { Fog }
+import ./profile
+import ./ridge { Ridge }
 import ./spectrum { Rgb, luminance }
 
 fn Skylight.on_ground(self, sun_angle: F64) -> Rgb {
@@ -58,58 +62,14 @@ fn drawn_heading(edit rng: Rng, sine: F64) -> Direction {
   planet.direction(sine.asin().to_degrees(), 360.0 * rng.float())
 }
 
-// Follows one path of light backward, bounce by bounce, and returns the violet that it brings. The
-// average of many is the true light, with none of the table's assumptions.
-fn light_along_path(
-  edit rng: Rng,
-  start: Ray,
-  sun: Direction,
-  haze: Haze,
-  table: Absorption,
-) -> F64 {
-  var ray = start, weight = 1.0, light = 0.0
-  loop {
-    turned = drawn_heading(edit rng, 2.0 * rng.float() - 1.0)
-    in_air = distance_to_scattering(edit rng, ray, haze)
-    distance = in_air else ray.distance_to_ground() else return light
-    point = ray.at(distance)
-    sunlight = (table.sunlight_at(point, sun) else Spectrum.flat(0.0)).bands[violet]
-    if in_air is none {
-      up = point / point.length()
-      weight *= planet.land_albedo.bands[violet]
-      light += weight * sunlight * max(up.dot(sun), 0.0) / pi
-      ray = Ray { origin: point + up, direction: (up + turned) / (up + turned).length() }
-    } else {
-      air = Air.at(planet.height_of(point), haze)
-      weight /= air.extinction.bands[violet]
-      light += weight * sunlight * air.scattering(Phases.at(ray.direction.dot(sun))).bands[violet]
-      weight *= 4.0 * pi * air.scattering(Phases.at(ray.direction.dot(turned))).bands[violet]
-      ray = Ray { origin: point, direction: turned }
-    }
-  }
-}
-
-// Draws how far the ray goes before the air stops it. Returns none if it gets to the ground or
-// space.
-fn distance_to_scattering(edit rng: Rng, ray: Ray, haze: Haze) -> F64? {
-  length = ray.distance_to_ground() else ray.distance_to_space()
-  var depth_left = -(1.0 - rng.float()).ln(), near = 0.0
-  for far in Span { near, far: length }.step_ends(30) {
-    rate = Air.at(planet.height_of(ray.at((near + far) / 2.0)), haze).extinction.bands[violet]
-    if depth_left < rate * (far - near) { return near + depth_left / rate }
-    depth_left -= rate * (far - near)
-    near = far
-  }
-
-  none
-}
-
 // The table takes scattered light to be even, which leaves it up to a fifth too dim here.
 test "by day, skylight is within 25% of following light through every bounce" {
   set_time_limit(120s)
   haze: Haze = 1.5
   absorption = Absorption.new(haze)
   skylight = Skylight.new(haze, absorption)
+  flat = profile.parse("0 0\n1 0") catch _ { panic("the profile is valid") }
+  tracer = Tracer { ridge: Ridge.new(flat, 5_000.0), fog: Fog { height: 0.0 }, haze, absorption }
   paths = 10_000
   var rng = random.new(1)
   for (height, sun_angle) in [(2.0, 60.0), (900.0, 25.0), (900.0, 6.0), (6_000.0, 12.0)] {
@@ -120,8 +80,8 @@ test "by day, skylight is within 25% of following light through every bounce" {
       share = (F64(path) + 0.5) / F64(paths)
       anywhere = Ray { origin, direction: drawn_heading(edit rng, 2.0 * share - 1.0) }
       upward = Ray { origin, direction: drawn_heading(edit rng, share.sqrt()) }
-      around += light_along_path(edit rng, anywhere, sun, haze, absorption) / F64(paths)
-      above += light_along_path(edit rng, upward, sun, haze, absorption) / F64(paths)
+      around += tracer.light_along_path(edit rng, anywhere, sun, violet) / F64(paths)
+      above += tracer.light_along_path(edit rng, upward, sun, violet) / F64(paths)
     }
 
     expect (skylight.all_around(origin, sun).bands[violet] / around).is_near(1.0, 0.25)
