@@ -1,4 +1,5 @@
 // These tests hold README.md to what it says of how far the light is from following every bounce.
+import random
 import vectors { Axis }
 import ./absorption { Absorption }
 import ./bounces { Tracer }
@@ -47,4 +48,29 @@ test "the chart's column is within README.md's limits, from above the fog and in
 
   (least, most) = promised(eye_height, fog_height, sun_angle)
   expect least <= percent <= most
+}
+
+// A path through deep fog has hundreds of bounces.
+fn paths_for(fog_height: F64) -> Int {
+  if fog_height > 3_000.0 { 3_000 } else { 20_000 }
+}
+
+test "daytime skies drawn at random are within README.md's limits, with any fog or none" {
+  set_time_limit(120s)
+  valley = each(0..8)
+  var rng = random.new(u64(valley)), judged = 0
+  fog_height = [0.0, 650.0, 3_000.0, 19_000.0][valley / 2] * rng.float().sqrt()
+  eye_height = 1.0 + [fog_height * rng.float(), fog_height + 900.0 * rng.float()][valley % 2]
+  pair = Pair.of(eye_height, fog_height)
+  while judged < 5 {
+    // Most are low, where the light is furthest off.
+    sun_angle = 90.0 * rng.float().powi(3)
+    sun = direction(sun_angle, 360.0 * rng.float())
+    look = direction(92.0 * rng.float().powi(3) - 2.0, 360.0 * rng.float())
+    if pair.scene.surface_toward(look, sun) != :sky { continue }
+
+    (least, most) = promised(eye_height, fog_height, sun_angle)
+    expect least <= pair.percent(look, sun, green, paths_for(fog_height)) <= most
+    judged += 1
+  }
 }
