@@ -30,7 +30,7 @@ None.
 - If that strip has fewer rows of sky than the colors asked for, the run is refused before anything
   is written.
 - Air in shadow isn't black. It gets no direct sunlight, but the rest of the sky still lights it.
-- Light that has bounced more than once is estimated, so dusk and thick haze come out too dim.
+- Light that has bounced more than once is estimated, and README.md says how far off that can be.
 - Fog is lit by the open sky at every depth, so under a low sun a fog some kilometers deep looks sky
   blue from inside.
 - The ridge is an upright sheet, square across the view, with no slopes. A profile that ends above

@@ -65,10 +65,33 @@ straight ahead, and its meters above the valley floor. `#` begins a comment.
 It exits with 2 for a mistake in the options or the profile, and with 1 if it can't write, or can't
 remove an old sheet.
 
-**Dusk and thick haze come out too dim,** because light that has bounced more than once is only
-estimated. Against following every bounce, the sky's green in the default haze is within 10% while
-the sun is up, but up to 45% too dim at dusk, most of all opposite the sun. In a haze of 100 it can
-be 85% too dim.
+## How true the colors are
+
+Light that has bounced more than once is only estimated. This is the daytime sky's green light, as a
+percentage of what following every bounce gives. Under 100% is too dim, and over it is too bright.
+
+| Where you stand | Sun at 10° or more | Sun from 0° to 10° |
+|-|-|-|
+| Without fog | 85% to 115% | 50% to 110% |
+| Above a fog of up to 650 m, as by default | 65% to 115% | 50% to 135% |
+| Above a fog of up to 3000 m | 45% to 115% | 50% to 135% |
+| Above a fog of up to 20000 m | 20% to 115% | 40% to 135% |
+| Inside a fog of up to 650 m | 60% to 115% | 50% to 210% |
+| Inside a fog of up to 3000 m | 30% to 160% | 45% to 350% |
+| Inside a fog of up to 20000 m | 4% to 500% | 10% to 2500% |
+
+Those are the worst that a search found, rounded outward, with the default haze and the example ridge
+at the default distance. Most are at the horizon. In the chart's own column, `--sun 20 --heights 3` is
+about 12% too dim. `--sun 30 --heights 8 --eye 2` is about 30% too dim, or 58% with `--fog 3000`. The
+picture softens these differences, so that last one is charted as #abbbd5 where it should be about
+#dfdcd4.
+
+- **Dusk and thick haze come out too dim.** The green is up to 45% too dim at dusk, most of all
+  opposite the sun. In a haze of 100 it can be 85% too dim.
+- **Late dusk opposite the sun comes out too blue.** `--sun -6 --sun-bearing 180 --fog 0 --heights 8`
+  gives a clear sky blue, where it should be a pale lavender.
+- **Fog in a near ridge's shadow comes out too bright.** With `--sun 20 --distance 1000 --eye 2`, the
+  fog before the ridge has nearly four times its true light, and looks like open sky.
 
 ## Planning a cloth
 
@@ -167,6 +190,10 @@ What the tests show:
 - The skylight is an approximation, so the 2% isn't a distance from a real sky. By day, in violet and
   in the default haze, it's within 25% of following light through every bounce. At dusk it's only
   compared with the rough brightness of a real one.
+- The table under "How true the colors are" is read from this file, and checked by following every
+  bounce (src/bounces.tests) in 40 random skies and in the worst that were found. Its three examples,
+  the blue dusk and the bright fog are checked that way too. No test holds the figures for how dim dusk
+  and thick haze are.
 - The crest is within 20 cm of the profile's height, on ridges of any length and at any distance.
 - The meter doesn't burn out the sky's average, where at least a twentieth of the picture is sky.
 - The shadows, the fog and the table of absorption each agree with a slow walk toward the sun.

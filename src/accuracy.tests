@@ -9,9 +9,12 @@ import ./profile
 import ./ridge { Distance, Ridge }
 import ./scene { EyeHeight, Scene }
 
+const readme: [u8] = embed "../README.md"
 const example_ridge: [u8] = embed "../examples/ridge.txt"
 const default_haze = 1.5
+const red: Axis = 0
 const green: Axis = 1
+const blue: Axis = 2
 
 // A scene with the example ridge, and the tracer of the same valley.
 type Pair { scene: Scene, tracer: Tracer }
@@ -33,7 +36,18 @@ fn Pair.percent(self, look: Direction, sun: Direction, channel: Axis, paths: Int
 }
 
 // The least and the greatest percentage that README.md gives for the sky's green by day.
-fn promised(_eye_height: F64, _fog_height: F64, _sun_angle: F64) -> (F64, F64) { (90.0, 110.0) }
+fn promised(eye_height: F64, fog_height: F64, sun_angle: F64) -> (F64, F64) {
+  deepest =
+    [0.0, 650.0, 3_000.0, 20_000.0].first_where(it => fog_height <= it) else panic("too deep")
+  side = if eye_height < fog_height { "Inside" } else { "Above" }
+  label = if deepest == 0.0 { "| Without fog" } else { "| {side} a fog of up to {deepest} m" }
+  text = readme.utf8_lossy()
+  row = text.cut_text(label).1 else panic("README.md has no such row")
+  cell = row.split('|').list()[if sun_angle >= 10.0 { 1 } else { 2 }]
+  [least, most] = cell.words().filter_map(word => word.trim_suffix("%").to_float())
+    else panic("a cell has two percentages")
+  (least, most)
+}
 
 test "the chart's column is within README.md's limits, from above the fog and inside it" {
   set_time_limit(120s)
@@ -50,9 +64,9 @@ test "the chart's column is within README.md's limits, from above the fog and in
   expect least <= percent <= most
 }
 
-// A path through deep fog has hundreds of bounces.
-fn paths_for(fog_height: F64) -> Int {
-  if fog_height > 3_000.0 { 3_000 } else { 20_000 }
+// From the bottom of the deepest fog, very few paths find the sun.
+fn paths_for(depth_in_fog: F64) -> Int {
+  if depth_in_fog > 19_000.0 { 100_000 } else { 20_000 }
 }
 
 test "daytime skies drawn at random are within README.md's limits, with any fog or none" {
@@ -70,7 +84,54 @@ test "daytime skies drawn at random are within README.md's limits, with any fog 
     if pair.scene.surface_toward(look, sun) != :sky { continue }
 
     (least, most) = promised(eye_height, fog_height, sun_angle)
-    expect least <= pair.percent(look, sun, green, paths_for(fog_height)) <= most
+    expect least <= pair.percent(look, sun, green, paths_for(fog_height - eye_height)) <= most
     judged += 1
   }
+}
+
+test "the worst skies that were found are within README.md's limits, and near them" {
+  set_time_limit(120s)
+  (eye_height, fog_height, sun_angle, sun_bearing, elevation, bearing) = each(
+    (200.0, 0.0, 10.0, 180.0, -0.44, 150.0),
+    (1.0, 0.0, 65.0, 90.0, 45.0, -90.0),
+    (60.0, 0.0, 0.0, 180.0, -0.24, 160.0),
+    (1.0, 0.0, 9.9, 0.0, 89.0, 5.0),
+    (650.0, 650.0, 20.0, 90.0, -0.81, -90.0),
+    (200.0, 50.0, 0.0, 180.0, -0.3, 160.0),
+    (10.0, 10.0, 0.0, 0.0, -0.09, 110.0),
+    (3_000.0, 3_000.0, 90.0, 0.0, -1.75, 180.0),
+    (20_000.0, 20_000.0, 90.0, 0.0, -4.53, 180.0),
+    (20_000.0, 20_000.0, 9.9, 0.0, -4.53, 110.0),
+    (100.0, 650.0, 90.0, 0.0, 0.08, 110.0),
+    (1.0, 650.0, 1.0, 0.0, -0.02, 110.0),
+    (700.0, 3_000.0, 65.0, 90.0, -0.45, -90.0),
+    (1.0, 3_000.0, 10.0, 90.0, -0.02, -90.0),
+    (2_000.0, 3_000.0, 9.9, 0.0, -1.43, 180.0),
+    (1.0, 3_000.0, 0.0, 0.0, -0.02, 70.0),
+    (8_000.0, 20_000.0, 90.0, 0.0, -2.47, 180.0),
+    (1.0, 20_000.0, 10.0, 180.0, -0.02, 150.0),
+    (14_000.0, 20_000.0, 9.9, 180.0, 2.0, 90.0),
+    (1.0, 20_000.0, 0.0, 180.0, -0.02, 150.0),
+  )
+  pair = Pair.of(eye_height, fog_height)
+  (look, sun) = (direction(elevation, bearing), direction(sun_angle, sun_bearing))
+  expect pair.scene.surface_toward(look, sun) == :sky
+
+  percent = pair.percent(look, sun, green, paths_for(fog_height - eye_height))
+  (least, most) = promised(eye_height, fog_height, sun_angle)
+  expect least <= percent <= most
+  expect if percent < 100.0 { percent < least + 10.0 } else { percent > 0.75 * most }
+}
+
+test "late dusk opposite the sun is too blue, as README.md warns" {
+  set_time_limit(120s)
+  pair = Pair.of(900.0, 0.0)
+  (look, sun) = (direction(8.0, -24.0), direction(-6.0, 180.0))
+  expect pair.percent(look, sun, blue, 100_000) > 1.5 * pair.percent(look, sun, red, 100_000)
+}
+
+test "fog in a near ridge's shadow has nearly four times its true light, as README.md warns" {
+  set_time_limit(120s)
+  pair = Pair.of(2.0, 650.0, 1_000.0)
+  expect 350.0 < pair.percent(direction(10.0, 0.0), direction(20.0, 0.0), green, 20_000) < 400.0
 }
