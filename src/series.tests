@@ -82,3 +82,20 @@ test "whatever else is in a picture, its sky is neither burned out nor needlessl
     expect expect_good_exposure(scene, overhead, planet.direction(90.0, 0.0))
   }
 }
+
+// Its crest is 16.6 degrees up.
+fn wall() -> Scene {
+  crest = profile.parse("-2000 0\n-1000 300\n1000 300\n2000 0") catch _ {
+    panic("the profile is valid")
+  }
+
+  Scene.new(2.0, Ridge.new(crest, 1_000.0), Fog { height: 0.0 }, 1.5)
+}
+
+test "a thin strip of sky is exposed within half a stop of a thicker one" {
+  (scene, sun) = (wall(), planet.direction(-3.0, 0.0))
+  thicker = View.of(400, 20.0, -10.0, 16.95) else panic("it has rows")
+  thin = View.of(400, 20.0, -10.0, 16.85) else panic("it has rows")
+  expect meter(scene, thicker, sun).tenths == 100
+  expect 95 <= meter(scene, thin, sun).tenths <= 105
+}
