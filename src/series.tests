@@ -2,6 +2,7 @@ import random { Rng }
 import ./fog { Fog }
 import ./profile
 import ./ridge { Ridge }
+import ./scene { Surface }
 import ./spectrum { Rgb }
 
 fn exposed(metered: [film.Tenths], exposing: Exposing) -> List<Int> {
@@ -41,22 +42,28 @@ fn average_of(lights: [Rgb]) -> Rgb {
   total / F64(lights.size)
 }
 
-// Checks how light the sky and the whole picture look on average, where 1 is white. Returns false
-// if there's too little sky to judge.
-fn expect_good_exposure(scene: Scene, view: View, sun: Direction) -> Bool {
-  var sky = List<Rgb>(), land = List<Rgb>()
+// The light of every pixel whose middle shows one of these surfaces.
+fn lights_of(surfaces: [Surface], scene: Scene, view: View, sun: Direction) -> List<Rgb> {
+  var lights = List<Rgb>()
   for row in 0..view.height {
     for column in 0..view.width {
       look = view.direction(F64(column) + 0.5, F64(row) + 0.5)
-      match scene.surface_toward(look, sun) {
-        :sky => sky.push(scene.light_from(look, sun).to_rgb())
-        :ridge | :ground => land.push(scene.light_from(look, sun).to_rgb())
-        :sun => {}
+      if surfaces.has(scene.surface_toward(look, sun)) {
+        lights.push(scene.light_from(look, sun).to_rgb())
       }
     }
   }
 
-  if 20 * sky.size < view.width * view.height { return false }
+  lights
+}
+
+// Checks how light the sky and the whole picture look on average, where 1 is white. Returns false
+// if there's no sky.
+fn expect_good_exposure(scene: Scene, view: View, sun: Direction) -> Bool {
+  sky = lights_of([:sky], scene, view, sun)
+  if sky.is_empty() { return false }
+
+  land = lights_of([:ridge, :ground], scene, view, sun)
   exposure = meter(scene, view, sun)
   sky_level = spectrum.luminance(exposure.develop(average_of(sky)))
   whole_level = spectrum.luminance(exposure.develop(average_of(sky + land)))
@@ -98,4 +105,41 @@ test "a thin strip of sky is exposed within half a stop of a thicker one" {
   thin = View.of(400, 20.0, -10.0, 16.85) else panic("it has rows")
   expect meter(scene, thicker, sun).tenths == 100
   expect 95 <= meter(scene, thin, sun).tenths <= 105
+}
+
+// Returns false if there's no sky.
+fn expect_allowed_for(scene: Scene, view: View, sun: Direction) -> Bool {
+  sky = lights_of([:sky], scene, view, sun)
+  if sky.is_empty() { return false }
+
+  expect spectrum.luminance(meter(scene, view, sun).develop(average_of(sky))) < 0.9
+  true
+}
+
+// A wall whose crest is 45 degrees up, with three notches of any width and depth.
+fn drawn_notches(edit rng: Rng) -> Scene {
+  var crest = "-9000 1000\n"
+  for notch in -1..=1 {
+    middle = 500.0 * F64(notch) + 200.0 * rng.float() - 100.0
+    reach = 2.0 * F64(60.0).pow(rng.float())
+    crest.add(
+      "{middle - reach} 1000\n{middle} {max(rng.below(900) - 300, 0)}\n{middle + reach} 1000\n"
+    )
+  }
+
+  ridge = Ridge.new(profile.parse("{crest}9000 1000") catch _ { panic("it's valid") }, 1_000.0)
+  Scene.new(2.0, ridge, Fog { height: 100.0 * F64(rng.below(2)) }, 4.0 * rng.float())
+}
+
+test "however little sky there is, in a strip or in notches, its average isn't burned out" {
+  set_time_limit(120s)
+  var rng = random.new(u64(each(0..8))), judged = 0
+  scene = drawn_notches(edit rng)
+  while judged < 25 {
+    top = [44.0 + 2.0 * rng.float(), 5.0 + 40.0 * rng.float()][rng.below(2)]
+    view =
+      View.of(60 + rng.below(100), 20.0 + 80.0 * rng.float(), -10.0, top) else panic("it has rows")
+    sun = planet.direction(50.0 * rng.float().powi(2) - 12.0, 120.0 * rng.float() - 60.0)
+    if expect_allowed_for(scene, view, sun) { judged += 1 }
+  }
 }
