@@ -22,6 +22,8 @@ None.
 12. Choosing heights changes no picture or exposure.
 13. After a run succeeds, none of its pictures has an earlier run's sheet under its name.
 14. A sheet shows all of the crest that's in view, against sky or ground.
+15. Unless I give the exposure as a number, the sky's average never burns out, however little sky
+    there is.
 
 ## Other rules that a painter would notice
 - A color's heights are where it lies in the sky: its angle above the horizon, and how far up the
@@ -49,7 +51,9 @@ None.
 - Pictures are sRGB. They have less contrast and stronger color than the light itself, as a painting
   would, and a fine dither that can move a chart's color by one level.
 - A picture is exposed for its average light, apart from the sun's disc, or for half of its sky's
-  average if that's more. The meter reads 32 by 24 rays, so it may overlook a sliver of sky.
+  average if that's more. That's read on 32 by 24 rays. The sky's own pixels are then metered, and
+  set the exposure if it would be more than 0.3 stops too long for them. They never lengthen it, so a
+  small sky can be a stop or more darker than a large one.
 - An exposure is rounded to a tenth of a stop.
 - Without `--heights`, a chart of two or more colors includes the highest and lowest sky in its
   column, and the others crowd where the color changes fastest. A chart of one has the middle.

@@ -195,7 +195,8 @@ What the tests show:
   the blue dusk and the bright fog are checked that way too. No test holds the figures for how dim dusk
   and thick haze are.
 - The crest is within 20 cm of the profile's height, on ridges of any length and at any distance.
-- The meter doesn't burn out the sky's average, where at least a twentieth of the picture is sky.
+- The meter keeps the sky's average under 90% of white. That's tried on large skies, and on 200 random
+  strips and notches.
 - The shadows, the fog and the table of absorption each agree with a slow walk toward the sun.
 - Days are blue, haze whitens them, sunsets are red, and fog is bright where the sun gets through.
 - A printed plan is exactly what a slow model gives (src/plan_model.tests), on 200 random cloths over
