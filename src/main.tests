@@ -710,6 +710,94 @@ test "a height may be on the bottom edge, in a picture with too few rows for the
   )
 }
 
+test "a height equal to --bottom is read in the last row, where that ends above it" with scenarios {
+  set_time_limit(120s)
+  expect_printed(
+    "--sun 2 --width 500 --bottom 5 --heights 24,5",
+    """
+      01-sun+2: Sun at 2°, exposure 5.2
+        color    elevation  up the picture
+        #92a8be     24.00°           90.5%
+        #d4cfab      5.12°            0.4%
+      """,
+  )
+}
+
+test "a height between --bottom and the last row is read there in each picture, and starts its plan"
+    with scenarios {
+  set_time_limit(120s)
+  expect_printed(
+    "--sun 9,-1 --width 100 --bottom 5 --heights 5.1,15 --cloth 10 --grid 2 --match 30",
+    """
+      01-sun+9: Sun at 9°, exposure 3.8
+        color    elevation  up the picture
+        #a3bacd     15.20°           48.1%
+        #c8d2cb      5.60°            1.9%
+
+      Cloth 10.00 by 2.60 m, in squares of 2.00 m
+        paint  color    kind  across      up      area
+            1  #a3bacd  sky     2.05    1.25     11.60
+            2  #c8d2cb  sky     2.05    0.05     11.96
+            3  #81a0c4  sky     0.95    2.35      2.40
+        squares
+        3 1 1 1 3
+        1 2 2 2 1
+        across  skyline
+          0.00     0.00
+          2.00     0.00
+          4.00     0.00
+          6.00     0.00
+          8.00     0.00
+         10.00     0.00
+
+      02-sun-1: Sun at -1°, exposure 3.8
+        color    elevation  up the picture
+        #5d6774     15.20°           48.1%
+        #847a61      5.60°            1.9%
+
+      Cloth 10.00 by 2.60 m, in squares of 2.00 m
+        paint  color    kind  across      up      area
+            1  #5d6774  sky     2.05    1.25     26.00
+            2  #847a61  sky     2.05    0.05      0.00
+        squares
+        1 1 1 1 1
+        1 1 1 1 1
+        across  skyline
+          0.00     0.00
+          2.00     0.00
+          4.00     0.00
+          6.00     0.00
+          8.00     0.00
+         10.00     0.00
+      """,
+  )
+}
+
+test "a height below --bottom is accepted, where the last row reaches it" with scenarios {
+  set_time_limit(120s)
+  expect_printed(
+    "--sun 2 --width 100 --bottom 4.7 --heights 4.5",
+    """
+      01-sun+2: Sun at 2°, exposure 5.2
+        color    elevation  up the picture
+        #d5cfa7      4.80°            1.9%
+      """,
+  )
+}
+
+test "a height under the last row still needs that row to itself, and sky there" with scenarios {
+  set_time_limit(120s)
+  scenarios.run(main, autostart: false, files: [("ridge", plan_ridge)], () => {
+    outcome = run_command("ridge -o out --sun 2 --width 500 --bottom 5 --heights 5,5.15")
+    expect outcome.exit_code == 2 and outcome.stdout == ""
+    expect outcome.stderr.contains("--heights has 5 and 5.15 in one row")
+    expect_refusal(
+      "--sun 2 --bottom -10.5 --heights -10.5",
+      "-10.5, where the chart's column shows land",
+    )
+  })
+}
+
 test "a height may be below the horizon, and is read in the column of --chart-at" with scenarios {
   set_time_limit(120s)
   expect_printed(
