@@ -130,6 +130,25 @@ test "in any view, an elevation is in the row that holds it, and on a line in th
   for wild in [1e300, -1e300, F64.infinity(), F64.nan()] { expect view.row_at(wild) is none }
 }
 
+test "in any view, every elevation from the bottom that was asked for to the top is in the nearest row" (
+  width: Side,
+  sweep: Sweep,
+  edges: (Elevation, Elevation),
+  percent_up: Percent,
+) {
+  (bottom, top) = if edges.0 < edges.1 { edges } else { (edges.1, edges.0) }
+  view = View.of(width, sweep, bottom, top) else return
+  middles = List.filled_by(view.height, row => top - (F64(row) + 0.5) * sweep / F64(width))
+  for elevation in [bottom - 1e-9, bottom, bottom + (top - bottom) * percent_up / 100.0, top] {
+    row = view.row_at(elevation) else panic("{elevation} has no row")
+    gap = (middles[row] - elevation).abs()
+    expect middles.all(middle => (middle - elevation).abs() > gap - 3e-9)
+  }
+
+  last_edge = top - F64(view.height) * sweep / F64(width)
+  expect view.row_at(min(bottom, last_edge) - 1.1e-9) is none
+}
+
 expect View.of(200, 100.0, 30.0, -5.0) is none
 expect View.of(1, 100.0, -5.0, 30.0) is none
 expect View.of(20_000, 1.0, -5.0, 30.0) is none
