@@ -62,10 +62,10 @@ None.
   that holds the height, and is listed with the heights of that row's middle. On the line between two
   rows, to within a billionth of a degree, a height takes the upper one.
 - The picture's top and bottom edges count as inside it, also to within a billionth of a degree. The
-  bottom edge is that of the last row, even where that isn't quite `--bottom`.
+  lowest height is `--bottom` or the last row's lower edge, whichever is lower.
 - These are mistakes: `--heights` with `--colors`, a height outside the picture, two heights in one
   row, and a height whose pixel isn't wholly sky in every picture. The message names `--heights`, and
-  `--colors` or the height at fault.
+  `--colors` or the height at fault. One picture without sky there refuses the whole run.
 - A chart's heights have as many decimal places as it takes to name one row of the picture.
 - Sky that's seen through fog is still sky. Fog in front of the ridge or the ground isn't.
 - A picture has a whole number of rows, so its bottom edge can be half a pixel from `--bottom`.

@@ -30,6 +30,7 @@ Each chart picks its own heights. To read the whole series on the same chalk lin
 A height is read in the row of pixels that holds it, or the upper one on the line between two, and
 the chart gives that row's middle. Each height needs a row of its own inside the picture, where the
 chart's column shows only sky for every sun angle. Otherwise the run is refused, and names the height.
+Where the last row ends a little above `--bottom`, it also takes the heights down to `--bottom`.
 
 A quick sketch of a hazy evening, with each picture exposed by itself, and then the whole horizon at
 dusk, with the planet's shadow rising opposite the glow:

@@ -8,7 +8,7 @@ pub type HeightError = outside(F64) | same_row(F64, F64)
 pub fn HeightError.message(self, view: View) -> Text {
   match self {
     :outside(height) => {
-      (bottom, top) = (view.elevation(F64(view.height)).round_to(9), view.elevation(0.0))
+      (bottom, top) = (view.lowest().round_to(9), view.elevation(0.0))
       "--heights has {height}, which is outside the picture. That goes from {bottom} to {top} degrees"
     }
     :same_row(first, second) => "--heights has {first} and {second} in one row of pixels. Leave one out, or try a larger --width"

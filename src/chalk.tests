@@ -14,12 +14,13 @@ test "lines go from the top down, in whatever order their heights came" {
     == [(26.0, 0), (23.9, 1), (4.0, 10), (3.0, 11), (-10.0, 17)]
 }
 
-test "a height beyond the picture's own edges is refused, wherever --bottom was" {
-  picture = view_down_to(each(-9.1, -10.0, -10.9))
-  expect snap(picture, [-10.0])[0].row == 17
-  for height in [26.1, -10.1, 100.0] {
+test "a height beyond both the picture's own edges and --bottom is refused" {
+  (bottom, lowest) = each((-9.1, -10.0), (-10.0, -10.0), (-10.9, -10.9))
+  picture = view_down_to(bottom)
+  expect snap(picture, [-10.0])[0].row == 17 and snap(picture, [lowest])[0].row == 17
+  for height in [26.1, lowest - 0.1, 100.0] {
     expect refusal(picture, [3.0, height])
-      == "--heights has {height}, which is outside the picture. That goes from -10 to 26 degrees"
+      == "--heights has {height}, which is outside the picture. That goes from {lowest} to 26 degrees"
   }
 }
 

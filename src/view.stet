@@ -13,13 +13,19 @@ pub type Elevation = F64 where -90.0 <= it <= 90.0, "has to be from -90 to 90 de
 pub type Sweep = F64 where 1.0 <= it <= 360.0, "has to be from 1 to 360 degrees"
 pub type Percent = F64 where 0.0 <= it <= 100.0, "has to be from 0 to 100"
 
-pub type View { pub readonly width: Side, pub readonly height: Side, top: F64, pixel_angle: F64 }
+pub type View {
+  pub readonly width: Side,
+  pub readonly height: Side,
+  top: F64,
+  asked_bottom: F64,  // The last row can end up to half a pixel above or below this.
+  pixel_angle: F64,
+}
 
 // Returns none if the picture would have no rows, or too many.
 pub fn View.of(width: Side, sweep: Sweep, bottom: Elevation, top: Elevation) -> View? {
   pixel_angle = sweep / F64(width)
   height = try ((top - bottom) / pixel_angle).round().to_int(1, max_side)
-  View { width, height, top, pixel_angle }
+  View { width, height, top, asked_bottom: bottom, pixel_angle }
 }
 
 // `x` and `y` are in pixels, from the picture's top left corner.
@@ -47,13 +53,17 @@ pub fn View.may_show_line(self, from: Vec2<F64>, to: Vec2<F64>) -> Bool {
 
 pub fn View.elevation(self, y: F64) -> F64 { @top - y * @pixel_angle }
 
-// The row that holds this elevation, or the upper one on the line between two. Returns none outside
-// the picture, whose edges count as inside.
+// The lowest elevation that has a row.
+pub fn View.lowest(self) -> F64 { min(@asked_bottom, @elevation(F64(@height))) }
+
+// The row that holds this elevation, or the upper one on the line between two. The last row reaches
+// down to `lowest`. Returns none outside the picture, whose edges count as inside.
 pub fn View.row_at(self, elevation: F64) -> Int? {
   claim if result is some(row) { 0 <= row < @height }
 
   below_top = @top - elevation
   if below_top.abs() <= edge_reach { return 0 }
+  if @lowest() - edge_reach <= elevation <= @elevation(F64(@height)) { return @height - 1 }
   ((below_top - edge_reach) / @pixel_angle).floor().to_int(0, @height - 1)
 }
 
@@ -116,13 +126,21 @@ test "in any view, an elevation is in the row that holds it, and on a line in th
   top: Elevation,
 ) {
   pixel_angle = sweep / F64(width)
-  view = View.of(width, sweep, max(top - F64(rows) * pixel_angle, -90.0), top) else return
+  bottom = max(top - F64(rows) * pixel_angle, -90.0)
+  view = View.of(width, sweep, bottom, top) else return
   for line in [0, 1, view.height / 2, view.height - 1, view.height] {
     on_line = top - F64(line) * sweep / F64(width)
     above = if line > 0 { some(line - 1) } else { none }
-    below = if line < view.height { some(line) } else { none }
     for near in [-1e-9, 0.0, 1e-9] { expect view.row_at(on_line + near) == (above else 0) }
     for far in [1.1e-9, pixel_angle / 2.0, pixel_angle - 1.1e-9] {
+      below = if line < view.height {
+        some(line)
+      } else if on_line - far >= bottom - 1e-9 {
+        above
+      } else {
+        none
+      }
+
       expect view.row_at(on_line + far) == above and view.row_at(on_line - far) == below
     }
   }
