@@ -157,9 +157,8 @@ Proved:
 - **Files.** A run saves nothing but its pictures, pixel for pixel, their cards and their sheets. One
   that reports a mistake in the profile, the view, the grid, the heights or the number of colors has
   saved nothing, removed nothing and made no folder.
-- **Old sheets.** For each of its pictures, a run that succeeds has saved a new sheet, removed the old
-  one or found none. It only removes what has the sheet's name of a picture that it has just saved
-  without a plan.
+- **Old sheets.** For each of its pictures, a run that succeeds has replaced or removed any old sheet.
+  It removes nothing but the sheet of a picture that it has just saved without a plan.
 
 The proofs don't cover these jobs, which are only tested:
 - Reading the command line and the profile, noticing every mistake, and refusing nothing that's good.
