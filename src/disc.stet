@@ -17,7 +17,7 @@ pub fn outline(scene: Scene, view: View, sun: Direction) -> List<Stroke> {
   var strokes = List<Stroke>()
   for at in 0..rim_pieces {
     ends = [rim[at], rim[at + 1]]
-    if ends.any(look => scene.surface_toward(look, sun) is :ridge | :ground) { continue }
+    if ends.any(look => scene.surface_toward(look, sun).is_land()) { continue }
 
     (from, to) = (view.place_of(ends[0]), view.place_of(ends[1]))
     if view.may_show_line(from, to) { pen.add_line(edit strokes, from, to) }

@@ -19,7 +19,7 @@ pub fn sample(scene: Scene, view: View, sun: Direction, count: Int) -> List<Dire
     passed += opening.pixel_count()
     while (2 * looks.size + 1) * total < 2 * passed * count {
       share_down = (F64(looks.size) * golden_ratio).floor_mod(1.0)
-      looks.push(look_through(view, column, opening.row_at(share_down)))
+      looks.push(view.look_through(column, opening.row_at(share_down)))
     }
   }
 
@@ -31,20 +31,20 @@ type Opening { land_top: Int, sun_top: Int, sun_rows: Int }
 
 fn Opening.of(scene: Scene, view: View, sun: Direction, column: Int) -> Opening {
   land_top = first_row(0, view.height, row => {
-    scene.surface_toward(look_through(view, column, row), sun) is :ridge | :ground
+    scene.surface_toward(view.look_through(column, row), sun).is_land()
   })
 
   // If the sun's disc is in this column, it's around the row that's nearest its center.
   nearest = first_row(0, land_top, row => {
-    look_through(view, column, row + 1).dot(sun) < look_through(view, column, row).dot(sun)
+    view.look_through(column, row + 1).dot(sun) < view.look_through(column, row).dot(sun)
   })
 
   sun_top = first_row(0, nearest, row => {
-    scene.surface_toward(look_through(view, column, row), sun) == :sun
+    scene.surface_toward(view.look_through(column, row), sun) == :sun
   })
 
   below_sun = first_row(nearest, land_top, row => {
-    scene.surface_toward(look_through(view, column, row), sun) != :sun
+    scene.surface_toward(view.look_through(column, row), sun) != :sun
   })
 
   Opening { land_top, sun_top, sun_rows: below_sun - sun_top }
@@ -55,10 +55,6 @@ fn Opening.pixel_count(self) -> Int { @land_top - @sun_rows }
 fn Opening.row_at(self, share_down: F64) -> Int {
   above = (share_down * F64(@pixel_count())).to_int() else panic("a share is a number")
   if above < @sun_top { above } else { above + @sun_rows }
-}
-
-fn look_through(view: View, column: Int, row: Int) -> Direction {
-  view.direction(F64(column) + 0.5, F64(row) + 0.5)
 }
 
 // Takes a test that stays true from some row down. Returns that row, or `bottom` if there's none.

@@ -66,7 +66,7 @@ pub fn pixel_color(
   }
 
   if surface_filling(scene, view, sun, column, row) is not none {
-    look = view.direction(F64(column) + 0.5, F64(row) + 0.5)
+    look = view.look_through(column, row)
     return film.quantize(exposure.develop(scene.light_from(look, sun).to_rgb()), column, row)
   }
 
@@ -92,7 +92,7 @@ pub fn surface_filling(
     surface == scene.surface_toward(view.direction(F64(column) + 0.5, F64(row) + 0.5), sun)
   }
 
-  middle = scene.surface_toward(view.direction(F64(column) + 0.5, F64(row) + 0.5), sun)
+  middle = scene.surface_toward(view.look_through(column, row), sun)
   for (x, y) in [(column, row), (column + 1, row), (column, row + 1), (column + 1, row + 1)] {
     if scene.surface_toward(view.direction(F64(x), F64(y)), sun) != middle { return none }
   }

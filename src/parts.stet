@@ -10,10 +10,9 @@ import ./view { View }
 pub type Kind = sky | land
 
 // Takes the surface that fills a pixel, if one does.
-table kind_of(filling: Surface?) -> Kind? {
-  some(:sky)                    => :sky
-  some(:ridge) or some(:ground) => :land
-  some(:sun) or none            => none
+fn kind_of(filling: Surface?) -> Kind? {
+  surface = try filling
+  if surface == :sky { :sky } else if surface.is_land() { :land } else { none }
 }
 
 // The color of one pixel of the picture.
@@ -222,11 +221,11 @@ pub fn ridge_foot(scene: Scene, view: View, sun: Direction, block: Block) -> Lis
 fn is_ridge_and_ground(scene: Scene, view: View, sun: Direction, column: Int, row: Int) -> Bool {
   claim if result { is_foot(scene, view, sun, column, row) }
 
-  middle = scene.surface_toward(view.direction(F64(column) + 0.5, F64(row) + 0.5), sun)
-  if kind_of(middle) != :land { return false }
+  middle = scene.surface_toward(view.look_through(column, row), sun)
+  if not middle.is_land() { return false }
   if panorama.surface_filling(scene, view, sun, column, row) is not none { return false }
   for (x, y) in [(column, row), (column + 1, row), (column, row + 1), (column + 1, row + 1)] {
-    if kind_of(scene.surface_toward(view.direction(F64(x), F64(y)), sun)) != :land { return false }
+    if not scene.surface_toward(view.direction(F64(x), F64(y)), sun).is_land() { return false }
   }
 
   true
@@ -240,8 +239,8 @@ pub fn skyline(scene: Scene, view: View, sun: Direction) -> List<Int> {
 
 fn land_height(scene: Scene, view: View, sun: Direction, column: Int) -> Int {
   for row in 0..view.height {
-    look = view.direction(F64(column) + 0.5, F64(row) + 0.5)
-    if kind_of(scene.surface_toward(look, sun)) == :land { return view.height - row }
+    look = view.look_through(column, row)
+    if scene.surface_toward(look, sun).is_land() { return view.height - row }
   }
 
   0

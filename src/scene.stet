@@ -62,6 +62,8 @@ pub fn Scene.new(eye_height: EyeHeight, take ridge: Ridge, fog: Fog, haze: Haze)
 // What a line of sight ends on.
 pub type Surface = sky | sun | ridge | ground
 
+pub fn Surface.is_land(self) -> Bool { self is :ridge | :ground }
+
 pub fn Scene.surface_toward(self, look: Direction, sun: Direction) -> Surface {
   @follow(Ray { origin: @eye, direction: look }, sun).0
 }

@@ -33,6 +33,11 @@ pub fn View.direction(self, x: F64, y: F64) -> Direction {
   planet.direction(@elevation(y), (x - F64(@width) / 2.0) * @pixel_angle)
 }
 
+// The line of sight through a pixel's middle.
+pub fn View.look_through(self, column: Int, row: Int) -> Direction {
+  @direction(F64(column) + 0.5, F64(row) + 0.5)
+}
+
 // The reverse of `direction`. The place may be outside the picture.
 pub fn View.place_of(self, look: Direction) -> Vec2<F64> {
   bearing = look.x.atan2(look.y).to_degrees()
@@ -98,6 +103,7 @@ test "a view is centered straight ahead, and its height follows from its angles"
   expect [0.0, 35.0, 100.0].map(across => view.column_at(across)) == [0, 70, 199]
   expect view.direction(0.0, 0.0) == planet.direction(30.0, -50.0)
   expect view.direction(200.0, 70.0) == planet.direction(-5.0, 50.0)
+  expect view.look_through(0, 69) == planet.direction(-4.75, -49.75)
 }
 
 test "in any view, both of a row's printed heights lie in that row" (
