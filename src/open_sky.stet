@@ -1,7 +1,9 @@
 // Finds the pixels of a picture whose middles show sky, however few they are, without having to
 // look at every pixel.
 import ./planet { Direction }
+import ./row_search { RowSearch }
 import ./scene { Scene }
+import ./skyline
 import ./view { View }
 
 // The fractions of its multiples are spread evenly, however many are taken.
@@ -30,20 +32,19 @@ pub fn sample(scene: Scene, view: View, sun: Direction, count: Int) -> List<Dire
 type Opening { land_top: Int, sun_top: Int, sun_rows: Int }
 
 fn Opening.of(scene: Scene, view: View, sun: Direction, column: Int) -> Opening {
-  land_top = first_row(0, view.height, row => {
-    scene.surface_toward(view.look_through(column, row), sun).is_land()
-  })
+  search = RowSearch.by_halving
+  land_top = skyline.land_top(scene, view, sun, column, search)
 
   // If the sun's disc is in this column, it's around the row that's nearest its center.
-  nearest = first_row(0, land_top, row => {
+  nearest = search.first_row(0, land_top, row => {
     view.look_through(column, row + 1).dot(sun) < view.look_through(column, row).dot(sun)
   })
 
-  sun_top = first_row(0, nearest, row => {
+  sun_top = search.first_row(0, nearest, row => {
     scene.surface_toward(view.look_through(column, row), sun) == :sun
   })
 
-  below_sun = first_row(nearest, land_top, row => {
+  below_sun = search.first_row(nearest, land_top, row => {
     scene.surface_toward(view.look_through(column, row), sun) != :sun
   })
 
@@ -55,15 +56,4 @@ fn Opening.pixel_count(self) -> Int { @land_top - @sun_rows }
 fn Opening.row_at(self, share_down: F64) -> Int {
   above = (share_down * F64(@pixel_count())).to_int() else panic("a share is a number")
   if above < @sun_top { above } else { above + @sun_rows }
-}
-
-// Takes a test that stays true from some row down. Returns that row, or `bottom` if there's none.
-fn first_row(top: Int, bottom: Int, holds: fn(Int) -> Bool) -> Int {
-  var low = top, high = bottom
-  while low < high {
-    middle = (low + high) / 2
-    if holds(middle) { high = middle } else { low = middle + 1 }
-  }
-
-  low
 }

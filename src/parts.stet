@@ -230,18 +230,3 @@ fn is_ridge_and_ground(scene: Scene, view: View, sun: Direction, column: Int, ro
 
   true
 }
-
-// For each column, the pixels from the bottom edge to the top of the highest whose middle shows
-// land.
-pub fn skyline(scene: Scene, view: View, sun: Direction) -> List<Int> {
-  parallel.filled_by(view.width, column => land_height(scene, view, sun, column))
-}
-
-fn land_height(scene: Scene, view: View, sun: Direction, column: Int) -> Int {
-  for row in 0..view.height {
-    look = view.look_through(column, row)
-    if scene.surface_toward(look, sun).is_land() { return view.height - row }
-  }
-
-  0
-}

@@ -1,24 +1,11 @@
 import ./film { Exposure }
-import ./fog { Fog }
-import ./profile
-import ./ridge { Ridge }
-
-// A flat ridge, from 5.7 degrees under the horizon to 5.7 above it, with fog at its foot. It ends
-// in a cliff 1.1 degrees to the right of straight ahead.
-fn cliff() -> Scene {
-  crest = profile.parse("-5000 1000\n100 1000") catch _ { panic("the profile is valid") }
-  Scene.new(500.0, Ridge.new(crest, 5_000.0), Fog { height: 300.0 }, 1.0)
-}
-
-// Each pixel is 2 degrees. The ridge's outline is in rows 2 and 7 and in column 5, and the horizon
-// is in row 5.
-fn small_view() -> View { View.of(10, 20.0, -10.0, 10.0) else panic("it has 10 rows") }
+import ./fixtures { cliff, cliff_view }
 
 test "a part is the pixels that are wholly of its kind, and is read nearest its square's middle" {
   scene = cliff()
   sun = planet.direction(7.0, 7.0)
-  picture = panorama.render(scene, small_view(), sun, Exposure { tenths: 40 })
-  parts = find(scene, sun, picture, Cloth.of(small_view(), 1, 0.5))
+  picture = panorama.render(scene, cliff_view(), sun, Exposure { tenths: 40 })
+  parts = find(scene, sun, picture, Cloth.of(cliff_view(), 1, 0.5))
 
   var drawn: List<List<Text>> = List.filled(10, List.filled(10, "."))
   for index, part in parts {
@@ -47,7 +34,7 @@ test "a part is the pixels that are wholly of its kind, and is read nearest its 
 }
 
 test "of two pixels that are as near the middle, the higher is read, and then the left one" {
-  cloth = Cloth.of(small_view(), 1, 0.4)
+  cloth = Cloth.of(cliff_view(), 1, 0.4)
   square = Square { across: 0, up: 0 }
   runs = [
     Run { kind: :sky, row: 7, left: 2, right: 4 },
@@ -56,13 +43,4 @@ test "of two pixels that are as near the middle, the higher is read, and then th
   expect most_central(cloth, square, runs) == Pixel { column: 2, row: 7 }
   expect most_central(cloth, square, runs[1..]) == Pixel { column: 1, row: 8 }
   expect most_central(cloth, square, []) is none
-}
-
-test "the skyline goes by each pixel's middle, and is 0 where there's no land" {
-  scene = cliff()
-  sun = planet.direction(7.0, 7.0)
-  expect skyline(scene, small_view(), sun) == [8, 8, 8, 8, 8, 8, 5, 5, 5, 5]
-
-  above = View.of(10, 20.0, 2.0, 10.0) else panic("it has 4 rows")
-  expect skyline(scene, above, sun) == [2, 2, 2, 2, 2, 2, 0, 0, 0, 0]
 }

@@ -9,6 +9,7 @@ import ./panorama { Panorama }
 import ./parts { Part, Reading, Run }
 import ./pen { Stroke }
 import ./scene { Scene, Surface }
+import ./skyline
 
 // A part, and the position of its paint among the plan's. On the sheet, a land part's paint also
 // goes on the ridge's foot in its square, which counts in no area.
@@ -109,10 +110,18 @@ pub fn Plan.of(
     Coat { part, paint, foot }
   })
 
-  skyline = parts.skyline(scene, picture.view, chart.shot.sun)
-  crest_outline = crest.outline(scene, picture.view, skyline)
+  heights = skyline.heights(scene, picture.view, chart.shot.sun)
+  crest_outline = crest.outline(scene, picture.view, heights)
   sun_outline = disc.outline(scene, picture.view, chart.shot.sun)
-  Plan { title: chart.title(), cloth, paints: chosen, coats, skyline, crest_outline, sun_outline }
+  Plan {
+    title: chart.title(),
+    cloth,
+    paints: chosen,
+    coats,
+    skyline: heights,
+    crest_outline,
+    sun_outline,
+  }
 }
 
 // How much of the cloth each paint covers.
