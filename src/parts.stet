@@ -147,7 +147,7 @@ fn runs_in(scene: Scene, view: View, sun: Direction, block: Block) -> List<Run> 
 }
 
 // Lengthens the last run if the pixel continues it, and otherwise starts a new one.
-fn add_pixel(edit runs: List<Run>, kind: Kind, added: Pixel) {
+pub fn add_pixel(edit runs: List<Run>, kind: Kind, added: Pixel) {
   claim every pixel: Pixel {
     if pixel == added or any_has(old runs, pixel) { any_has(runs, pixel) }
   }
@@ -178,55 +178,4 @@ fn most_central(cloth: Cloth, square: Square, runs: [Run]) -> Pixel? {
   }
 
   best
-}
-
-spec fn shows_land(scene: Scene, view: View, sun: Direction, x: F64, y: F64) -> Bool {
-  scene.surface_toward(view.direction(x, y), sun) is :ridge | :ground
-}
-
-// Whether the pixel has land at its middle and every corner, though no one surface fills it.
-spec fn is_foot(scene: Scene, view: View, sun: Direction, column: Int, row: Int) -> Bool {
-  opaque
-  panorama.surface_filling(scene, view, sun, column, row) is none
-    and shows_land(scene, view, sun, F64(column) + 0.5, F64(row) + 0.5)
-    and shows_land(scene, view, sun, F64(column), F64(row))
-    and shows_land(scene, view, sun, F64(column + 1), F64(row))
-    and shows_land(scene, view, sun, F64(column), F64(row + 1))
-    and shows_land(scene, view, sun, F64(column + 1), F64(row + 1))
-}
-
-pub spec fn Run.is_foot(self, scene: Scene, view: View, sun: Direction) -> Bool {
-  every column in @left..@right { is_foot(scene, view, sun, column, @row) }
-}
-
-// The block's pixels where ridge meets ground. They're all land, but belong to no part.
-pub fn ridge_foot(scene: Scene, view: View, sun: Direction, block: Block) -> List<Run> {
-  claim every run in result { run.is_foot(scene, view, sun) }
-
-  var runs = List<Run>()
-  for row in block.top..block.bottom {
-    for column in block.left..block.right {
-      invariant every run in runs { run.is_foot(scene, view, sun) }
-
-      if is_ridge_and_ground(scene, view, sun, column, row) {
-        add_pixel(edit runs, :land, Pixel { column, row })
-      }
-    }
-  }
-
-  runs
-}
-
-// Whether the pixel's middle and corners show some of each, and nothing else.
-fn is_ridge_and_ground(scene: Scene, view: View, sun: Direction, column: Int, row: Int) -> Bool {
-  claim if result { is_foot(scene, view, sun, column, row) }
-
-  middle = scene.surface_toward(view.look_through(column, row), sun)
-  if not middle.is_land() { return false }
-  if panorama.surface_filling(scene, view, sun, column, row) is not none { return false }
-  for (x, y) in [(column, row), (column + 1, row), (column, row + 1), (column + 1, row + 1)] {
-    if not scene.surface_toward(view.direction(F64(x), F64(y)), sun).is_land() { return false }
-  }
-
-  true
 }

@@ -4,6 +4,7 @@ import ./chart { Chart }
 import ./cloth { Cloth, Pixel, SquareMeters }
 import ./crest
 import ./disc
+import ./junction
 import ./paints { Tolerance }
 import ./panorama { Panorama }
 import ./parts { Part, Reading, Run }
@@ -12,8 +13,8 @@ import ./scene { Scene, Surface }
 import ./skyline
 
 // A part, and the position of its paint among the plan's. On the sheet, a land part's paint also
-// goes on the ridge's foot in its square, which counts in no area.
-pub data Coat { part: Part, paint: Int, foot: List<Run> }
+// goes where ridge meets ground in its square, which counts in no area.
+pub data Coat { part: Part, paint: Int, junction: List<Run> }
 
 pub fn Coat.number(self) -> Text { "{@paint + 1}" }
 
@@ -69,10 +70,11 @@ pub fn Plan.of(
     may_go_on(result.paints[coat.paint], coat.part, scene, chart)
   }
 
-  // Only land paint goes on the ridge's foot, which has no sky or sun in it and covers no part.
+  // Only land paint goes where ridge meets ground, which has no sky or sun and covers no part.
   claim every coat in result.coats {
-    every run in coat.foot {
-      result.paints[coat.paint].kind == :land and run.is_foot(scene, picture.view, chart.shot.sun)
+    every run in coat.junction {
+      result.paints[coat.paint].kind == :land
+        and junction.has_run(run, scene, picture.view, chart.shot.sun)
     }
   }
 
@@ -101,13 +103,13 @@ pub fn Plan.of(
     prove part.is_in(scene, chart.shot.sun, picture)
     prove chosen[paint].kind == part.reading.kind
     prove may_go_on(chosen[paint], part, scene, chart)
-    foot = if part.reading.kind == :land {
-      parts.ridge_foot(scene, picture.view, chart.shot.sun, cloth.pixels_of(part.square))
+    runs = if part.reading.kind == :land {
+      junction.runs_in(scene, picture.view, chart.shot.sun, cloth.pixels_of(part.square))
     } else {
       List<Run>()
     }
 
-    Coat { part, paint, foot }
+    Coat { part, paint, junction: runs }
   })
 
   heights = skyline.heights(scene, picture.view, chart.shot.sun)

@@ -64,7 +64,7 @@ fn Sample.surface_at(self, x: F64, y: F64) -> Surface {
 }
 
 // A pixel, whose middle is `x` half pixels from the left edge and `y` from the bottom.
-pub data Dot { x: Int, y: Int, kind: Text, is_foot: Bool, levels: List<u8> }
+pub data Dot { x: Int, y: Int, kind: Text, is_junction: Bool, levels: List<u8> }
 
 pub fn Sample.dot(self, column: Int, row: Int) -> Dot {
   spots = [(0.0, 0.0), (1.0, 0.0), (0.5, 0.5), (0.0, 1.0), (1.0, 1.0)]
@@ -75,7 +75,7 @@ pub fn Sample.dot(self, column: Int, row: Int) -> Dot {
     x: 2 * column + 1,
     y: 2 * (@picture.view.height - row) - 1,
     kind: if surfaces.all(it => it == :sky) { "sky" } else if is_land { "land" } else { "neither" },
-    is_foot: surfaces.all(it => it is :ridge | :ground) and not is_land,
+    is_junction: surfaces.all(it => it is :ridge | :ground) and not is_land,
     levels: [color.red(), color.green(), color.blue()],
   }
 }

@@ -85,7 +85,7 @@ pub fn draw(plan: Plan) -> Text {
 
 fn fills(plan: Plan) -> List<Html> {
   plan.coats.map(coat => {
-    boxes = blocks_of(coat.part.runs + coat.foot).map(block => {
+    boxes = blocks_of(coat.part.runs + coat.junction).map(block => {
       "M{block.left} {block.top}H{block.right}V{block.bottom}H{block.left}z"
     })
 

@@ -72,7 +72,7 @@ fn fills_of(svg: Str) -> Map<(Int, Int), Text> {
   filled
 }
 
-test "each pixel of a part is filled once with its paint, the ridge's foot with the land's, and no other is" {
+test "each pixel of a part is filled once with its paint, each where ridge meets ground with the land's, and no other is" {
   set_time_limit(120s)
   for_drawn_sheets((sample, plan, svg) => {
     view = plan.cloth.view
@@ -87,18 +87,18 @@ test "each pixel of a part is filled once with its paint, the ridge's foot with 
           up: dot.y * plan.cloth.width.units / side,
         }
 
-        kind = if dot.is_foot { "land" } else { dot.kind[..] }
+        kind = if dot.is_junction { "land" } else { dot.kind[..] }
         coat = plan.coats.first_where(
           it => it.part.square == square and plan.paints[it.paint].kind.name == kind
         )
-        expect dot.is_foot or (coat is none) == (dot.kind == "neither")
+        expect dot.is_junction or (coat is none) == (dot.kind == "neither")
         expect filled.get((column, row)) == coat.map(it => chart.hex(plan.paints[it.paint].color))
       }
     }
   })
 }
 
-test "the ridge's foot has its square's land paint, and stays white in a square with none" {
+test "a pixel where ridge meets ground has its square's land paint, and stays white in a square with none" {
   // Each pixel is 2 degrees. The crest is in row 2 and the foot in row 7. The ridge ends in a cliff
   // in column 5, and beyond it the horizon is in row 5.
   crest = profile.parse("-5000 1000\n100 1000") catch _ { panic("the profile is valid") }
