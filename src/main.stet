@@ -5,7 +5,8 @@ import io
 import system
 import ./card
 import ./chalk
-import ./chart { Chart, ColorCount, RowChoice }
+import ./chart { Chart, RowChoice }
+import ./chart_rows
 import ./cloth { Cloth }
 import ./fog { Fog }
 import ./options { Options }
@@ -37,53 +38,15 @@ fn cloth_for(options: Options, view: View) -> Cloth? {
 fn choice_for(options: Options, scene: Scene, view: View, shots: [Shot], column: Int) -> RowChoice {
   claim if succeeds { is_choice_of(options, view, result) }
 
-  if options.heights is some(heights) {
-    rows_at_heights(scene, view, shots, column, heights.degrees)
-  } else {
-    rows_to_pick(scene, view, shots, column, options.color_count())
-  }
-}
-
-fn rows_to_pick(
-  scene: Scene,
-  view: View,
-  shots: [Shot],
-  column: Int,
-  count: ColorCount,
-) -> RowChoice {
-  for shot in shots {
-    rows = chart.sky_rows(scene, view, shot.sun, column).size
-    if rows < count {
-      fail Mistake {
-        message: "with the sun at {shot.sun_angle}, the chart's column has {rows.with_noun("row", "rows")} of sky, "
-          + "and --colors needs {count}. Try another --chart-at, a higher --top or a larger --width",
-      }
+  {
+    if options.heights is some(heights) {
+      chart_rows.at_heights(scene, view, shots, column, heights.degrees)
+    } else {
+      chart_rows.to_pick(scene, view, shots, column, options.color_count())
     }
+  } catch e {
+    fail Mistake { message: e.message(view) }
   }
-
-  :picked(count)
-}
-
-fn rows_at_heights(
-  scene: Scene,
-  view: View,
-  shots: [Shot],
-  column: Int,
-  heights: [F64],
-) -> RowChoice {
-  lines = chalk.snap(view, heights) catch e { fail Mistake { message: e.message(view) } }
-  for shot in shots {
-    for line in lines {
-      if panorama.surface_filling(scene, view, shot.sun, column, line.row) is not some(:sky) {
-        fail Mistake {
-          message: "--heights has {line.height}, where the chart's column shows land or the sun's disc "
-            + "with the sun at {shot.sun_angle}. Try another height or another --chart-at",
-        }
-      }
-    }
-  }
-
-  :given(lines.map(line => line.row))
 }
 
 spec fn is_scene_of(options: Options, scene: Scene) -> Bool {
