@@ -203,13 +203,15 @@ fn run(options: Options) {
     picture = panorama.render(scene, view, shot.sun, shot.exposure)
     paints = Chart.of(scene, shot, picture, column, choice)
     io.save(picture_path(folder, name), picture.to_ppm())
-    if asked_cloth is none { remove_old_sheet(sheet_path(folder, name)) }
-    io.save("{folder}/{name}.svg", card.draw(paints))
-    io.write_stdout("{name}: {paints.to_text()}\n")
     if asked_cloth is some(cloth) {
-      layout = Plan.of(scene, picture, paints, cloth, options.match_levels())
-      io.save(sheet_path(folder, name), sheet.draw(layout))
-      io.write_stdout("{layout.to_text()}\n")
+      write_chart(folder, name, paints)
+      write_plan(folder, name, Plan.of(scene, picture, paints, cloth, options.match_levels()))
+    } else {
+      // The old sheet goes straight after the picture is saved. Any sooner, and a picture that
+      // can't be saved would lose its sheet. Any later, and a chart that can't be saved or printed
+      // would leave that sheet beside the new picture.
+      remove_old_sheet(sheet_path(folder, name))
+      write_chart(folder, name, paints)
     }
   }
 }
@@ -222,7 +224,19 @@ fn file_stem(number: Int, count: Int, sun_angle: F64) -> Text {
 
 fn picture_path(folder: Path, name: Str) -> Path { "{folder}/{name}.ppm" }
 
+fn card_path(folder: Path, name: Str) -> Path { "{folder}/{name}.svg" }
+
 fn sheet_path(folder: Path, name: Str) -> Path { "{folder}/{name}-plan.svg" }
+
+fn write_chart(folder: Path, name: Str, chart: Chart) {
+  io.save(card_path(folder, name), card.draw(chart))
+  io.write_stdout("{name}: {chart.to_text()}\n")
+}
+
+fn write_plan(folder: Path, name: Str, plan: Plan) {
+  io.save(sheet_path(folder, name), sheet.draw(plan))
+  io.write_stdout("{plan.to_text()}\n")
+}
 
 fn remove_old_sheet(path: Path) {
   if not io.exists(path) { return }

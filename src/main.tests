@@ -982,6 +982,15 @@ test "only the sheets of the pictures that were saved are removed, and each is n
   })
 }
 
+test "an old sheet goes even if the card after its picture can't be saved" with scenarios {
+  with_tool(() => {
+    write_file("out/01-sun+5-plan.svg", "old")
+    write_file("out/01-sun+5.svg/in-the-way", "")
+    expect skies("--sun 5").exit_code == 1
+    expect read_file("out/01-sun+5-plan.svg") is none
+  })
+}
+
 test "a sheet that can't be removed stops the run" with scenarios {
   set_time_limit(120s)
   file = each("out/01-sun+5-plan.svg", "out/01-sun+5-plan.svg/in-a-folder")
