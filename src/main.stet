@@ -1,4 +1,6 @@
 // The command `skies`. This is the only module that reads or writes anything.
+part main_spec
+
 import cli
 import file_details
 import io
@@ -8,11 +10,12 @@ import ./chalk
 import ./chart { Chart, RowChoice }
 import ./chart_rows
 import ./cloth { Cloth }
+import ./film { Exposure }
 import ./fog { Fog }
 import ./options { Options }
 import ./panorama
 import ./plan { Plan }
-import ./planet
+import ./planet { Direction }
 import ./profile { Profile }
 import ./ridge { Ridge }
 import ./scene { Scene }
@@ -49,50 +52,10 @@ fn choice_for(options: Options, scene: Scene, view: View, shots: [Shot], column:
   }
 }
 
-spec fn is_scene_of(options: Options, scene: Scene) -> Bool {
-  any read_profile(_) returned crest {
-    scene.is_made_of(options.eye, Ridge.new(crest, options.distance), options.fog, options.haze)
-  }
-}
-
-spec fn is_view_of(options: Options, view: View) -> Bool {
-  View.of(options.width, options.span, options.bottom, options.top) is some(asked)
-    and identical(view, asked)
-}
-
-spec fn is_choice_of(options: Options, view: View, choice: RowChoice) -> Bool {
-  if options.heights is some(heights) {
-    choice is :given(rows) and chalk.are_rows_of(rows, view, heights.degrees)
-  } else {
-    choice is :picked(count) and count == (options.colors else 7)
-  }
-}
-
-spec fn is_cloth_of(options: Options, cloth: Cloth) -> Bool {
-  is_view_of(options, cloth.view)
-    and options.cloth == cloth.width
-    and cloth.side == (options.grid else 0.5)
-}
-
-spec fn has_no_old_sheet(options: Options, index: Int) -> Bool {
-  angle = options.sun.angles[index]
-  path = sheet_path(options.out.path(), file_stem(index + 1, options.sun.angles.size, angle))
-  io.save(path, _, _) returned _ or io.remove(path, _) returned _ or io.exists(path) returned false
-}
-
+// The claims follow the work: exposures, pictures, charts, plans, files, and how a run ends.
 fn run(options: Options) {
-  // Every picture of a series is rendered with the same exposure, unless the painter asks
-  // otherwise.
-  claim before panorama.render(_, _, _, exposure) {
-    options.exposure is :one_by_one
-      or every panorama.render(_, _, _, earlier) returned _ { earlier == exposure }
-  }
-
-  claim before panorama.render(_, _, _, exposure) {
-    if options.exposure is :fixed(asked) { exposure == asked }
-  }
-
-  // The exposures come from the scene, the view and the suns alone, so a plan can't change them.
+  // Exposures come from the scene, the view and the suns alone, so heights and plans can't change
+  // them.
   claim before series.plan(scene, view, angles, bearing, exposing) {
     is_scene_of(options, scene)
       and is_view_of(options, view)
@@ -101,21 +64,23 @@ fn run(options: Options) {
       and exposing == options.exposure
   }
 
+  // Exposures are all the same unless the painter asks otherwise, and are her number if she gave
+  // one.
   claim before panorama.render(_, _, _, exposure) {
-    last series.plan returned shots
-      and shots.get(panorama.render.calls.size) is some(shot)
-      and exposure == shot.exposure
+    (options.exposure is :one_by_one
+        or every panorama.render(_, _, _, earlier) returned _ { earlier == exposure })
+      and if options.exposure is :fixed(asked) { exposure == asked }
   }
 
-  // Each picture is of the scene and the view that the painter asked for, and the next of her suns.
-  claim before panorama.render(scene, view, sun, _) {
+  // Pictures are of the scene and the view that she asked for, with her suns in order.
+  claim before panorama.render(scene, view, sun, exposure) {
     is_scene_of(options, scene)
       and is_view_of(options, view)
-      and options.sun.angles.get(panorama.render.calls.size) is some(angle)
-      and identical(sun, planet.direction(angle, options.sun_bearing))
+      and is_next_sun(options, sun)
+      and is_next_exposure(exposure)
   }
 
-  // Each chart is of that scene too, and is titled with the angle of its own sun.
+  // Charts are of that scene too, and each is titled with the angle of its own sun.
   claim before Chart.of(scene, shot, picture, column, choice) {
     is_choice_of(options, picture.view, choice)
       and column == picture.view.column_at(options.chart_at)
@@ -123,8 +88,7 @@ fn run(options: Options) {
       and identical(shot.sun, planet.direction(shot.sun_angle, options.sun_bearing))
   }
 
-  // With --heights, each chart is read in the rows of those heights, and so no row wanders through
-  // the series.
+  // Charts are read in the rows of any --heights, and so no row wanders through the series.
   claim before card.draw(paints) {
     if options.heights is some(heights) {
       chalk.are_rows_of(paints.rows(), paints.view, heights.degrees)
@@ -132,8 +96,7 @@ fn run(options: Options) {
     }
   }
 
-  // Each plan is of the picture that was just rendered and its chart, on the cloth that she asked
-  // for.
+  // Plans are of the picture that was just rendered and its chart, on the cloth that she asked for.
   claim before Plan.of(scene, picture, paints, cloth, tolerance) {
     last panorama.render returned rendered
       and last Chart.of(picture: rendered) returned charted
@@ -164,18 +127,19 @@ fn run(options: Options) {
       and identical(saved, picture_path(options.out.path(), name))
   }
 
-  // No angle is skipped, and after a mistake nothing has been written.
+  // A run that succeeds has skipped no angle.
   claim if succeeds {
     panorama.render.calls.size == options.sun.angles.size
       and Plan.of.calls.size == (if options.cloth is none { 0 } else { options.sun.angles.size })
       and io.save.calls.size == 2 * options.sun.angles.size + Plan.of.calls.size
   }
 
-  // No picture is left with an earlier run's sheet: that was replaced, removed or never there.
+  // Nor has it left a picture with an old sheet: that was replaced, removed or never there.
   claim if succeeds {
     every index in 0..options.sun.angles.size { has_no_old_sheet(options, index) }
   }
 
+  // A run that's refused has written nothing.
   claim if fails Mistake(_) {
     io.make_folders never called and io.save never called and io.remove never called
   }
