@@ -12,9 +12,12 @@ import ./spectrum { Rgb }
 
 const crest = "-9000 0\n-1500 1800\n0 1100\n1600 1600\n9000 0\n"
 
-fn with_tool(scene: fn()) {
-  scenarios.run(main, autostart: false, files: [("ridge", crest)], scene)
+// Runs the steps on a machine that has the command, and this profile in the file `ridge`.
+fn with_ridge(points: Str, steps: fn()) {
+  scenarios.run(main, autostart: false, files: [("ridge", points)], steps)
 }
+
+fn with_tool(steps: fn()) { with_ridge(crest, steps) }
 
 // Renders pictures of 40 by 18 pixels into out/.
 fn skies(arguments: Str) -> CommandResult { run_command("ridge -o out --width 40 {arguments}") }
@@ -27,11 +30,28 @@ fn pixels_of(name: Str) -> List<u8> {
   copy pixels
 }
 
-fn expect_refusal(arguments: Str, message: Str) {
-  outcome = skies(arguments)
+fn disk_changes() -> Int { scenarios.main_host().edit_disk(disk => disk.changes_tried) }
+
+// A refused run exits with 2, says why, prints no chart and doesn't touch the disk. Returns all
+// that it said.
+fn refusal_of(command: Str) -> Text {
+  changes_before = disk_changes()
+  outcome = run_command(command)
   expect outcome.exit_code == 2 and outcome.stdout == ""
-  expect outcome.stderr.contains(message)
-  expect scenarios.count_files_containing("P6") == 0
+  expect disk_changes() == changes_before
+  outcome.stderr
+}
+
+fn expect_refusal(arguments: Str, message: Str) {
+  expect refusal_of("ridge -o out {arguments}").contains(message)
+}
+
+test "the count of changes to the disk, which refusals are judged by, sees a run that writes"
+    with scenarios {
+  with_tool(() => {
+    changes_before = disk_changes()
+    expect skies("--sun 5").exit_code == 0 and disk_changes() > changes_before
+  })
 }
 
 test "writes a panorama for each angle, with sky above and land below" with scenarios {
@@ -276,13 +296,13 @@ test "too little sky for any one chart stops the whole series" with scenarios {
   with_tool(() => {
     // The column has 12 rows above the ridge, and the second sun takes one of them.
     expect_refusal(
-      "--sun 6,13 --chart-at 50 --sun-bearing 1 --colors 12",
+      "--width 40 --sun 6,13 --chart-at 50 --sun-bearing 1 --colors 12",
       "with the sun at 13, the chart's column has 11 rows of sky, and --colors needs 12",
     )
-    expect_refusal("--sun 5 --top -2", "has 0 rows of sky")
+    expect_refusal("--width 40 --sun 5 --top -2", "has 0 rows of sky")
 
     // The sun's disc fills this view, and leaves the meter nothing to read.
-    expect_refusal("--sun 90 --span 1 --bottom 89.9 --top 90", "has 0 rows of sky")
+    expect_refusal("--width 40 --sun 90 --span 1 --bottom 89.9 --top 90", "has 0 rows of sky")
   })
 }
 
@@ -296,7 +316,7 @@ test "a wrong option is named, and nothing is written" with scenarios {
     expect_refusal("--sun 5 --exposure auto", "--exposure has to be shared, each, or a number")
     expect_refusal("--sun 5 --colors 0", "--colors: has to be at least 1")
     expect_refusal("--sun 5 --top 3 --bottom 4", "--bottom has to be below --top")
-    expect_refusal("--sun 5 --top 0.1 --bottom 0", "a picture of 1 to 20000 rows")
+    expect_refusal("--width 40 --sun 5 --top 0.1 --bottom 0", "a picture of 1 to 20000 rows")
   })
 }
 
@@ -323,12 +343,9 @@ test "a number just outside its range is refused" with scenarios {
       ("--bottom", "-90.1", "90.1"),
     ] {
       for number in [below, above] {
-        outcome = run_command("ridge -o out --sun 5 {option} {number}")
-        expect outcome.exit_code == 2 and outcome.stderr.contains("{option}: has to be from")
+        expect_refusal("--sun 5 {option} {number}", "{option}: has to be from")
       }
     }
-
-    expect scenarios.count_files_containing("P6") == 0
   })
 }
 
@@ -336,8 +353,7 @@ test "a wrong or missing profile is named, and nothing is written" with scenario
   with_tool(() => {
     write_file("ridge", "0 0\n500 900\n400 0\n")
     expect_refusal("--sun 5", "skies: ridge: line 3: each position has to be to the right")
-    expect run_command("nowhere -o out --sun 5")
-      == CommandResult { exit_code: 2, stderr: "skies: nowhere: no such file or folder\n" }
+    expect refusal_of("nowhere -o out --sun 5") == "skies: nowhere: no such file or folder\n"
   })
 }
 
@@ -367,7 +383,7 @@ const plan_ridge = "-9000 0\n-5000 1150\n-1500 1800\n200 1150\n1700 1650\n9000 0
 
 // Each chart or plan ends with an empty line.
 fn expect_printed(arguments: Str, printed: Str) {
-  scenarios.run(main, autostart: false, files: [("ridge", plan_ridge)], () => {
+  with_ridge(plan_ridge, () => {
     expect run_command("ridge -o out {arguments}")
       == CommandResult { exit_code: 0, stdout: "{printed}\n\n" }
   })
@@ -603,12 +619,8 @@ test "a mistake in a plan's options is named, and nothing is written" with scena
       ("--cloth 8 --match 1.5", "--match"),
       ("--cloth 8 --cloth 9", "--cloth was given twice"),
     ] {
-      outcome = run_command("ridge -o out --sun 2 {arguments}")
-      expect outcome.exit_code == 2 and outcome.stdout == ""
-      expect outcome.stderr.contains(message)
+      expect_refusal("--sun 2 {arguments}", message)
     }
-
-    expect scenarios.count_files_containing("P6") == 0
   })
 }
 
@@ -787,12 +799,13 @@ test "a height below --bottom is accepted, where the last row reaches it" with s
 
 test "a height under the last row still needs that row to itself, and sky there" with scenarios {
   set_time_limit(120s)
-  scenarios.run(main, autostart: false, files: [("ridge", plan_ridge)], () => {
-    outcome = run_command("ridge -o out --sun 2 --width 500 --bottom 5 --heights 5,5.15")
-    expect outcome.exit_code == 2 and outcome.stdout == ""
-    expect outcome.stderr.contains("--heights has 5 and 5.15 in one row")
+  with_ridge(plan_ridge, () => {
     expect_refusal(
-      "--sun 2 --bottom -10.5 --heights -10.5",
+      "--sun 2 --width 500 --bottom 5 --heights 5,5.15",
+      "--heights has 5 and 5.15 in one row",
+    )
+    expect_refusal(
+      "--width 40 --sun 2 --bottom -10.5 --heights -10.5",
       "-10.5, where the chart's column shows land",
     )
   })
@@ -863,12 +876,8 @@ test "a mistake in --heights is named, and nothing is written" with scenarios {
       ("20,nan", "--heights has to be degrees"),
       ("20 --heights 12", "--heights was given twice"),
     ] {
-      outcome = run_command("ridge -o out --sun 2 --width 160 --heights {heights}")
-      expect outcome.exit_code == 2 and outcome.stdout == ""
-      expect outcome.stderr.contains(message)
+      expect_refusal("--sun 2 --width 160 --heights {heights}", message)
     }
-
-    expect scenarios.count_files_containing("P6") == 0
   })
 }
 
@@ -878,7 +887,7 @@ test "a height that isn't wholly sky in any one picture stops the whole series" 
     // These are on the second sun's disc, the skyline, the ridge and the ground.
     for (height, sun) in [(12.5, 13), (1.9, 6), (-1.0, 6), (-9.0, 6)] {
       expect_refusal(
-        "--sun 6,13 --chart-at 50 --sun-bearing 1 --heights 20,{height}",
+        "--width 40 --sun 6,13 --chart-at 50 --sun-bearing 1 --heights 20,{height}",
         "--heights has {height}, where the chart's column shows land or the sun's disc with the sun at {sun}.",
       )
     }
@@ -914,9 +923,11 @@ const low_ridge = "-6000 0\n-2000 700\n0 400\n2000 650\n6000 0\n"
 test "a picture that's saved without a plan loses its old sheet, but not in a refused run"
     with scenarios {
   set_time_limit(120s)
-  scenarios.run(main, autostart: false, files: [("ridge", low_ridge)], () => {
-    command = "ridge -o out --sun 6 --fog 200"
-    planned = run_command("{command} --width 160 --heights 20.2,4.2 --cloth 8 --grid 2 --match 30")
+  with_ridge(low_ridge, () => {
+    evening = "--sun 6 --fog 200"
+    planned = run_command(
+      "ridge -o out {evening} --width 160 --heights 20.2,4.2 --cloth 8 --grid 2 --match 30"
+    )
     expect planned.exit_code == 0 and planned.stderr == ""
     expect planned.stdout == """
       01-sun+6: Sun at 6°, exposure 3.9
@@ -946,11 +957,10 @@ test "a picture that's saved without a plan loses its old sheet, but not in a re
       """
 
     old_sheet = read_file("out/01-sun+6-plan.svg") else panic("the sheet wasn't written")
-    refused = run_command("{command} --width 500 --bottom 5 --heights 24,4.99")
-    expect refused.exit_code == 2 and refused.stdout == "" and refused.stderr.contains("4.99")
+    expect_refusal("{evening} --width 500 --bottom 5 --heights 24,4.99", "4.99")
     expect read_file("out/01-sun+6-plan.svg") == old_sheet
 
-    hazy = run_command("{command} --haze 20 --width 160 --heights 20.2,4.2")
+    hazy = run_command("ridge -o out {evening} --haze 20 --width 160 --heights 20.2,4.2")
     expect scenarios.count_files_containing("Cloth 8.00") == 0
     expect hazy.exit_code == 0
     expect hazy.stderr == "skies: removed an earlier run's sheet, out/01-sun+6-plan.svg\n"
