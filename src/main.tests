@@ -381,61 +381,23 @@ test "a run replaces its own files alone, and keeps those it wrote before a fail
 
 const plan_ridge = "-9000 0\n-5000 1150\n-1500 1800\n200 1150\n1700 1650\n9000 0\n"
 
-// Each chart or plan ends with an empty line.
-fn expect_printed(arguments: Str, printed: Str) {
-  with_ridge(plan_ridge, () => {
-    expect run_command("ridge -o out {arguments}")
-      == CommandResult { exit_code: 0, stdout: "{printed}\n\n" }
+const printouts = embed "printed/"
+
+// Each file in printed/ has the whole standard output of one run.
+fn printed(file: Str) -> Text {
+  (_, bytes) = printouts.first_where(((name, _)) => name == file) else panic("there's no {file}")
+  bytes.utf8_lossy()
+}
+
+fn expect_printed(arguments: Str, file: Str, points: Str = plan_ridge) {
+  with_ridge(points, () => {
+    expect run_command("ridge -o out {arguments}") == CommandResult { stdout: printed(file) }
   })
 }
 
 test "a plan follows its chart, and lists every paint, each square and the skyline" with scenarios {
   set_time_limit(120s)
-  expect_printed(
-    "--sun 2 --colors 3 --width 160 --cloth 8 --grid 1",
-    """
-      01-sun+2: Sun at 2°, exposure 5.6
-        color    elevation  up the picture
-        #99b0c8     25.75°           99.3%
-        #c1cccd     12.75°           63.2%
-        #ecd78a      2.25°           34.0%
-
-      Cloth 8.00 by 3.60 m, in squares of 1.00 m
-        paint  color    kind  across      up      area
-            1  #99b0c8  sky     1.63    3.58      2.40
-            2  #c1cccd  sky     1.63    2.28      4.00
-            3  #ecd78a  sky     1.63    1.23      0.00
-            4  #f0bb5c  sky     6.88    0.98      0.10
-            5  #f7ecb7  sky     3.48    1.53      1.30
-            6  #dbd8b7  sky     1.48    1.53      1.75
-            7  #d3d6d2  sky     3.48    2.53      2.00
-            8  #a9bbcc  sky     2.48    3.33      4.40
-            9  #e9e1b9  sky     2.48    1.53      1.28
-           10  #ced1b6  sky     0.48    1.53      2.00
-           11  #586a7c  land    1.53    1.13      0.12
-           12  #d5a553  land    4.53    1.23      0.24
-           13  #a18361  land    5.38    1.28      0.26
-           14  #8c97a6  land    5.48    0.53      1.90
-           15  #707174  land    6.38    1.03      0.38
-           16  #b38c5b  land    3.38    1.38      0.33
-           17  #7b93ab  land    1.48    0.48      5.37
-        squares
-           1    1    8    8    8    8    1    1
-           8    2    2    7    7    2    2    8
-          10 6/11 9/15 5/16 5/12 9/13 6/15   10
-        4/17   17   17   17   14   14 4/17 4/17
-        across  skyline
-          0.00     0.90
-          1.00     1.00
-          2.00     1.25
-          3.00     1.50
-          4.00     1.15
-          5.00     1.40
-          6.00     1.15
-          7.00     0.90
-          8.00     0.90
-      """,
-  )
+  expect_printed("--sun 2 --colors 3 --width 160 --cloth 8 --grid 1", "plan.txt")
 }
 
 test "each picture has its own paints, and the last column and the top row are cut short"
@@ -443,60 +405,7 @@ test "each picture has its own paints, and the last column and the top row are c
   set_time_limit(120s)
   expect_printed(
     "--sun 6,-1 --colors 2 --width 150 --cloth 10.5 --grid 2 --match 30",
-    """
-      01-sun+6: Sun at 6°, exposure 4.3
-        color    elevation  up the picture
-        #8ca8c5     25.73°           99.3%
-        #e1daad      2.27°           34.6%
-
-      Cloth 10.50 by 4.76 m, in squares of 2.00 m
-        paint  color    kind  across      up      area
-            1  #8ca8c5  sky     2.14    4.73     17.00
-            2  #e1daad  sky     2.14    1.65      1.37
-            3  #d7dcd4  sky     5.01    2.98     11.63
-            4  #e2c788  sky     0.95    1.30      3.09
-            5  #798d9c  land    1.02    1.02      4.77
-            6  #c8b798  land   10.26    1.02      3.81
-            7  #a6a593  land    6.97    1.02      6.44
-        squares
-          1   1   1   1   1   1
-          1   3   3   3   1   1
-        4/5 2/7 2/6 2/7 4/5 4/6
-        across  skyline
-          0.00     1.19
-          2.00     1.54
-          4.00     1.96
-          6.00     1.75
-          8.00     1.54
-         10.00     1.19
-         10.50     1.19
-
-      02-sun-1: Sun at -1°, exposure 4.3
-        color    elevation  up the picture
-        #53617b     25.73°           99.3%
-        #a57b40      2.27°           34.6%
-
-      Cloth 10.50 by 4.76 m, in squares of 2.00 m
-        paint  color    kind  across      up      area
-            1  #53617b  sky     2.14    4.73     13.02
-            2  #a57b40  sky     2.14    1.65      0.89
-            3  #6e4541  sky     0.95    1.30      3.09
-            4  #86898a  sky     5.01    2.98     15.64
-            5  #c78e3d  sky     5.29    1.65      0.49
-            6  #394457  land    1.02    1.02     15.02
-        squares
-          1   1   1   1   1   1
-          1   4   4   4   4   1
-        3/6 2/6 5/6 2/6 3/6 3/6
-        across  skyline
-          0.00     1.19
-          2.00     1.54
-          4.00     1.96
-          6.00     1.75
-          8.00     1.54
-         10.00     1.19
-         10.50     1.19
-      """,
+    "plan-cut-short.txt",
   )
 }
 
@@ -504,34 +413,7 @@ test "the loosest match adds no sky paint, and one for the land" with scenarios 
   set_time_limit(120s)
   expect_printed(
     "--sun 4 --colors 6 --width 120 --cloth 12 --grid 4 --match 255",
-    """
-      01-sun+4: Sun at 4°, exposure 4.8
-        color    elevation  up the picture
-        #90abc5     25.67°           99.1%
-        #a2b9ca     19.00°           80.6%
-        #b6c6cc     13.00°           63.9%
-        #cfd5c4      7.00°           47.2%
-        #dbd8b5      4.33°           39.8%
-        #e5d89d      2.33°           34.3%
-
-      Cloth 12.00 by 5.40 m, in squares of 4.00 m
-        paint  color    kind  across      up      area
-            1  #90abc5  sky     2.45    5.35     11.20
-            2  #a2b9ca  sky     2.45    4.35      0.00
-            3  #b6c6cc  sky     2.45    3.45      5.60
-            4  #cfd5c4  sky     2.45    2.55      0.00
-            5  #dbd8b5  sky     2.45    2.15     18.66
-            6  #e5d89d  sky     2.45    1.85      7.65
-            7  #757976  land    2.15    1.65     18.70
-        squares
-          1   3   1
-        5/7 6/7 5/7
-        across  skyline
-          0.00     1.40
-          4.00     2.10
-          8.00     2.00
-         12.00     1.40
-      """,
+    "plan-loosest-match.txt",
   )
 }
 
@@ -541,30 +423,7 @@ test "a square that the sun's disc fills has no paint, and a picture without lan
   expect_printed(
     "--sun 20 --colors 1 --width 60 --span 1 --top 20.5 --bottom 19.5 --chart-at 0 "
       + "--cloth 3 --match 40",
-    """
-      01-sun+20: Sun at 20°, exposure 3.0
-        color    elevation  up the picture
-        #b5c4d3     19.99°           49.2%
-
-      Cloth 3.00 by 3.00 m, in squares of 0.50 m
-        paint  color    kind  across      up      area
-            1  #b5c4d3  sky     0.03    1.48      6.69
-        squares
-        1 1 1 1 1 1
-        1 1 1 1 1 1
-        1 1 - - 1 1
-        1 1 - - 1 1
-        1 1 1 1 1 1
-        1 1 1 1 1 1
-        across  skyline
-          0.00     0.00
-          0.50     0.00
-          1.00     0.00
-          1.50     0.00
-          2.00     0.00
-          2.50     0.00
-          3.00     0.00
-      """,
+    "plan-sun-filled.txt",
   )
 }
 
@@ -573,27 +432,7 @@ test "at night, black sky and black land still have paints of their own" with sc
   expect_printed(
     "--sun -40 --colors 2 --width 100 --top 3 --bottom -9 --chart-at 0 --exposure 0 "
       + "--cloth 4 --grid 0.8",
-    """
-      01-sun-40: Sun at -40°, exposure 0.0
-        color    elevation  up the picture
-        #000000      2.60°           96.7%
-        #000000      0.20°           76.7%
-
-      Cloth 4.00 by 0.60 m, in squares of 0.80 m
-        paint  color    kind  across      up      area
-            1  #000000  sky     0.02    0.58      0.24
-            2  #000000  sky     0.02    0.46      0.00
-            3  #000000  land    0.38    0.30      1.82
-        squares
-        1/3 1/3 1/3 1/3 1/3
-        across  skyline
-          0.00     0.40
-          0.80     0.56
-          1.60     0.60
-          2.40     0.60
-          3.20     0.48
-          4.00     0.40
-      """,
+    "plan-at-night.txt",
   )
 }
 
@@ -662,31 +501,7 @@ test "each plan is saved as a sheet, with its own chart's title and the paints t
 
 test "with --heights, every chart of a series is read in the same rows" with scenarios {
   set_time_limit(120s)
-  expect_printed(
-    "--sun 9,2,-4 --width 160 --heights 24.3,15.2,8.1,3.4",
-    """
-      01-sun+9: Sun at 9°, exposure 3.9
-        color    elevation  up the picture
-        #8eaac9     24.25°           95.1%
-        #a5bdcf     15.25°           70.1%
-        #beced1      8.25°           50.7%
-        #d8dac4      3.25°           36.8%
-
-      02-sun+2: Sun at 2°, exposure 3.9
-        color    elevation  up the picture
-        #718499     24.25°           95.1%
-        #88969d     15.25°           70.1%
-        #9fa598      8.25°           50.7%
-        #bdab72      3.25°           36.8%
-
-      03-sun-4: Sun at -4°, exposure 3.9
-        color    elevation  up the picture
-        #24273d     24.25°           95.1%
-        #323141     15.25°           70.1%
-        #473d3e      8.25°           50.7%
-        #604327      3.25°           36.8%
-      """,
-  )
+  expect_printed("--sun 9,2,-4 --width 160 --heights 24.3,15.2,8.1,3.4", "heights-series.txt")
 }
 
 test "heights come in any order, one on a line takes the upper row, and the top edge is inside"
@@ -694,18 +509,7 @@ test "heights come in any order, one on a line takes the upper row, and the top 
   set_time_limit(120s)
   expect_printed(
     "--sun 2 --width 400 --heights 5,26,2.4,20,25.4,10.2,3.2,18.4",
-    """
-      01-sun+2: Sun at 2°, exposure 5.6
-        color    elevation  up the picture
-        #98b0c8     25.90°           99.7%
-        #99b0c8     25.50°           98.6%
-        #a8bbcc     20.10°           83.6%
-        #adbfcd     18.50°           79.2%
-        #cbd1cb     10.30°           56.4%
-        #ddd9b6      5.10°           41.9%
-        #e7d99e      3.30°           36.9%
-        #ebd88f      2.50°           34.7%
-      """,
+    "heights-any-order.txt",
   )
 }
 
@@ -714,25 +518,13 @@ test "a height may be on the bottom edge, in a picture with too few rows for the
   set_time_limit(120s)
   expect_printed(
     "--sun -2 --width 160 --top 12 --bottom 10 --heights 10",
-    """
-      01-sun-2: Sun at -2°, exposure 7.5
-        color    elevation  up the picture
-        #bcbfc3     10.25°           12.5%
-      """,
+    "heights-bottom-edge.txt",
   )
 }
 
 test "a height equal to --bottom is read in the last row, where that ends above it" with scenarios {
   set_time_limit(120s)
-  expect_printed(
-    "--sun 2 --width 500 --bottom 5 --heights 24,5",
-    """
-      01-sun+2: Sun at 2°, exposure 5.2
-        color    elevation  up the picture
-        #92a8be     24.00°           90.5%
-        #d4cfab      5.12°            0.4%
-      """,
-  )
+  expect_printed("--sun 2 --width 500 --bottom 5 --heights 24,5", "heights-at-bottom.txt")
 }
 
 test "a height between --bottom and the last row is read there in each picture, and starts its plan"
@@ -740,61 +532,13 @@ test "a height between --bottom and the last row is read there in each picture, 
   set_time_limit(120s)
   expect_printed(
     "--sun 9,-1 --width 100 --bottom 5 --heights 5.1,15 --cloth 10 --grid 2 --match 30",
-    """
-      01-sun+9: Sun at 9°, exposure 3.8
-        color    elevation  up the picture
-        #a3bacd     15.20°           48.1%
-        #c8d2cb      5.60°            1.9%
-
-      Cloth 10.00 by 2.60 m, in squares of 2.00 m
-        paint  color    kind  across      up      area
-            1  #a3bacd  sky     2.05    1.25     11.60
-            2  #c8d2cb  sky     2.05    0.05     11.96
-            3  #81a0c4  sky     0.95    2.35      2.40
-        squares
-        3 1 1 1 3
-        1 2 2 2 1
-        across  skyline
-          0.00     0.00
-          2.00     0.00
-          4.00     0.00
-          6.00     0.00
-          8.00     0.00
-         10.00     0.00
-
-      02-sun-1: Sun at -1°, exposure 3.8
-        color    elevation  up the picture
-        #5d6774     15.20°           48.1%
-        #847a61      5.60°            1.9%
-
-      Cloth 10.00 by 2.60 m, in squares of 2.00 m
-        paint  color    kind  across      up      area
-            1  #5d6774  sky     2.05    1.25     26.00
-            2  #847a61  sky     2.05    0.05      0.00
-        squares
-        1 1 1 1 1
-        1 1 1 1 1
-        across  skyline
-          0.00     0.00
-          2.00     0.00
-          4.00     0.00
-          6.00     0.00
-          8.00     0.00
-         10.00     0.00
-      """,
+    "heights-under-last-row.txt",
   )
 }
 
 test "a height below --bottom is accepted, where the last row reaches it" with scenarios {
   set_time_limit(120s)
-  expect_printed(
-    "--sun 2 --width 100 --bottom 4.7 --heights 4.5",
-    """
-      01-sun+2: Sun at 2°, exposure 5.2
-        color    elevation  up the picture
-        #d5cfa7      4.80°            1.9%
-      """,
-  )
+  expect_printed("--sun 2 --width 100 --bottom 4.7 --heights 4.5", "heights-below-bottom.txt")
 }
 
 test "a height under the last row still needs that row to itself, and sky there" with scenarios {
@@ -815,17 +559,7 @@ test "a height may be below the horizon, and is read in the column of --chart-at
   set_time_limit(120s)
   expect_printed(
     "--sun 4,-1 --width 400 --chart-at 0 --fog 0 --exposure each --heights -0.1,6.5",
-    """
-      01-sun+4: Sun at 4°, exposure 4.9
-        color    elevation  up the picture
-        #bbcbc3      6.50°           45.8%
-        #e0c07d     -0.10°           27.5%
-
-      02-sun-1: Sun at -1°, exposure 7.5
-        color    elevation  up the picture
-        #d0cfc2      6.50°           45.8%
-        #cf8e7c     -0.10°           27.5%
-      """,
+    "heights-below-horizon.txt",
   )
 }
 
@@ -833,31 +567,7 @@ test "a plan starts from the colors at the chosen heights" with scenarios {
   set_time_limit(120s)
   expect_printed(
     "--sun 2 --width 160 --heights 4.2,22.2,12.2 --cloth 8 --grid 2 --match 30",
-    """
-      01-sun+2: Sun at 2°, exposure 5.6
-        color    elevation  up the picture
-        #a3b7cb     22.25°           89.6%
-        #c3cdcc     12.25°           61.8%
-        #e2d9ac      4.25°           39.6%
-
-      Cloth 8.00 by 3.60 m, in squares of 2.00 m
-        paint  color    kind  across      up      area
-            1  #a3b7cb  sky     1.63    3.23      6.40
-            2  #c3cdcc  sky     1.63    2.23      6.40
-            3  #e2d9ac  sky     1.63    1.43      2.58
-            4  #f0c262  sky     6.98    1.03      3.84
-            5  #566a7d  land    1.03    0.98      6.19
-            6  #a18261  land    4.98    1.03      2.39
-        squares
-          1   2   2   1
-        4/5 3/5 3/6 4/5
-        across  skyline
-          0.00     0.90
-          2.00     1.25
-          4.00     1.15
-          6.00     1.15
-          8.00     0.90
-      """,
+    "heights-with-plan.txt",
   )
 }
 
@@ -929,32 +639,7 @@ test "a picture that's saved without a plan loses its old sheet, but not in a re
       "ridge -o out {evening} --width 160 --heights 20.2,4.2 --cloth 8 --grid 2 --match 30"
     )
     expect planned.exit_code == 0 and planned.stderr == ""
-    expect planned.stdout == """
-      01-sun+6: Sun at 6°, exposure 3.9
-        color    elevation  up the picture
-        #8ea7be     20.25°           84.0%
-        #ccceb3      4.25°           39.6%
-
-      Cloth 8.00 by 3.60 m, in squares of 2.00 m
-        paint  color    kind  across      up      area
-            1  #8ea7be  sky     1.63    3.03     12.80
-            2  #ccceb3  sky     1.63    1.43      0.00
-            3  #f9e89c  sky     4.98    1.03      4.19
-            4  #dec98c  sky     0.98    1.03      4.20
-            5  #dac186  land    0.98    0.88      3.38
-            6  #f9e795  land    3.13    0.88      3.17
-        squares
-          1   1   1   1
-        4/5 3/6 3/6 4/5
-        across  skyline
-          0.00     0.90
-          2.00     0.90
-          4.00     0.90
-          6.00     0.90
-          8.00     0.90
-
-
-      """
+    expect planned.stdout == printed("low-ridge-planned.txt")
 
     old_sheet = read_file("out/01-sun+6-plan.svg") else panic("the sheet wasn't written")
     expect_refusal("{evening} --width 500 --bottom 5 --heights 24,4.99", "4.99")
@@ -964,14 +649,7 @@ test "a picture that's saved without a plan loses its old sheet, but not in a re
     expect scenarios.count_files_containing("Cloth 8.00") == 0
     expect hazy.exit_code == 0
     expect hazy.stderr == "skies: removed an earlier run's sheet, out/01-sun+6-plan.svg\n"
-    expect hazy.stdout == """
-      01-sun+6: Sun at 6°, exposure 4.1
-        color    elevation  up the picture
-        #c0baa9     20.25°           84.0%
-        #dcba79      4.25°           39.6%
-
-
-      """
+    expect hazy.stdout == printed("low-ridge-hazy.txt")
   })
 }
 
