@@ -1,7 +1,7 @@
 // Tests of the charts that pick their own heights, and of their cards.
 import codec
 import server/scenarios { read_file, read_file_bytes, run_command }
-import ./main { paints_in, pixels_of, skies, with_tool }
+import ./main { expect_printed, paints_in, pixels_of, skies, with_tool }
 
 test "each chart has the colors asked for, from its own picture's sky" with scenarios {
   set_time_limit(120s)
@@ -78,4 +78,22 @@ test "a card shows the chart's column, and leads from each paint to its height t
       expect entries[index].contains("fill=\"{paint.hex}\"")
     }
   })
+}
+
+test "a spreadsheet's profile is read, and an angle that's repeated is charted twice"
+    with scenarios {
+  set_time_limit(120s)
+  spreadsheet = "\u{feff}# From a spreadsheet\r\n-9000,0\r\n-5e3, 1150\r\n\r\n"
+    + "-1500\t1800  # the summit\r\n200,1150\r\n1700,1650\r\n9000,0"
+  expect_printed("--sun 2,2 --width 160", "repeated-angle.txt", points: spreadsheet)
+}
+
+test "a thin strip of sky is charted in its own color, and not as white" with scenarios {
+  set_time_limit(120s)
+  expect_printed(
+    "--sun -3 --fog 0 --eye 2 --distance 1000 --width 400 --span 20 --top 16.85 "
+      + "--chart-at 50 --colors 3",
+    "strip-of-sky.txt",
+    points: "-2000 0\n-1000 300\n1000 300\n2000 0\n",
+  )
 }

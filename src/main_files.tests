@@ -1,6 +1,8 @@
 // Tests of which files the command replaces and removes, and of what a failure leaves.
 import server/scenarios { read_file, run_command, write_file }
-import ./main { expect_refusal, paints_in, pixels_of, printed, skies, with_ridge, with_tool }
+import ./main {
+  expect_refusal, paints_in, pixels_of, plan_ridge, printed, skies, with_ridge, with_tool,
+}
 
 test "a folder that can't be written is reported" with scenarios {
   with_tool(() => {
@@ -84,5 +86,16 @@ test "a sheet that can't be removed stops the run" with scenarios {
     outcome = skies("--sun 5,3")
     expect outcome.exit_code == 1 and outcome.stderr.contains("01-sun+5-plan.svg")
     expect not outcome.stderr.contains("removed") and read_file(file) == "old"
+  })
+}
+
+test "a folder with a sheet's name stops the run, and is left as it was" with scenarios {
+  set_time_limit(120s)
+  with_ridge(plan_ridge, () => {
+    write_file("out/01-sun+2-plan.svg/notes.txt", "more ochre\n")
+    outcome = run_command("ridge -o out --sun 2 --width 160")
+    expect outcome.exit_code == 1 and outcome.stdout == ""
+    expect outcome.stderr.contains("01-sun+2-plan.svg")
+    expect read_file("out/01-sun+2-plan.svg/notes.txt") == "more ochre\n"
   })
 }

@@ -43,6 +43,26 @@ test "at night, black sky and black land still have paints of their own" with sc
   )
 }
 
+test "a plan can go around the whole horizon, with the glow at both its ends" with scenarios {
+  set_time_limit(120s)
+  expect_printed(
+    "--sun -2 --sun-bearing 180 --span 360 --top 60 --width 180 --exposure 9 --heights 51,21,5 "
+      + "--cloth 18 --grid 2 --match 40",
+    "plan-whole-horizon.txt",
+  )
+}
+
+test "where a ridge with cliffs is seen from above, the skyline follows the horizon"
+    with scenarios {
+  set_time_limit(120s)
+  expect_printed(
+    "--sun 6 --fog 0 --eye 2500 --top 10 --bottom -26 --width 160 --heights 8.2,1.2 "
+      + "--cloth 8 --grid 1 --match 30",
+    "plan-cliffs-from-above.txt",
+    points: "-4000 1500\n0 3400\n3000 1200\n",
+  )
+}
+
 test "asking for plans changes no picture, card, chart or exposure" with scenarios {
   set_time_limit(120s)
   with_tool(() => {

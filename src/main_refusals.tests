@@ -1,11 +1,13 @@
 // Tests of the mistakes for which the command refuses to run.
 import server/scenarios { write_file }
-import ./main { expect_refusal, plan_ridge, refusal_of, with_ridge, with_tool }
+import ./main { expect_refusal, plan_ridge, refusal_of, usual_ridge, with_ridge, with_tool }
 
 test "a wrong or missing profile is named, and nothing is written" with scenarios {
   with_tool(() => {
     write_file("ridge", "0 0\n500 900\n400 0\n")
     expect_refusal("--sun 5", "skies: ridge: line 3: each position has to be to the right")
+    write_file("ridge", "# West ridge\n-9000 0\n200 1150\n-1500 1800\n9000 0\n")
+    expect_refusal("--sun 2 --width 160", "line 4")
     expect refusal_of("nowhere -o out --sun 5") == "skies: nowhere: no such file or folder\n"
   })
 }
@@ -55,7 +57,7 @@ test "a number just outside its range is refused" with scenarios {
 
 test "too little sky for any one chart stops the whole series" with scenarios {
   set_time_limit(120s)
-  with_tool(() => {
+  with_ridge(each(usual_ridge, plan_ridge), () => {
     // The column has 12 rows above the ridge, and the second sun takes one of them.
     expect_refusal(
       "--width 40 --sun 6,13 --chart-at 50 --sun-bearing 1 --colors 12",
@@ -90,7 +92,7 @@ test "a mistake in --heights is named, and nothing is written" with scenarios {
 
 test "a height that isn't wholly sky in any one picture stops the whole series" with scenarios {
   set_time_limit(120s)
-  with_tool(() => {
+  with_ridge(each(usual_ridge, plan_ridge), () => {
     // These are on the second sun's disc, the skyline, the ridge and the ground.
     for (height, sun) in [(12.5, 13), (1.9, 6), (-1.0, 6), (-9.0, 6)] {
       expect_refusal(
