@@ -3,10 +3,10 @@ import random
 import vectors { Axis }
 import ./absorption { Absorption }
 import ./bounces { Tracer }
+import ./fixtures { scene_of }
 import ./fog { Fog, FogHeight }
 import ./planet { Direction, Ray, direction }
-import ./profile
-import ./ridge { Distance, Ridge }
+import ./ridge { Distance }
 import ./scene { EyeHeight, Scene }
 
 const readme: [u8] = embed "../README.md"
@@ -17,19 +17,26 @@ const green: Axis = 1
 const blue: Axis = 2
 
 // A scene with the example ridge, and the tracer of the same valley.
-type Pair { scene: Scene, tracer: Tracer }
+type TracedScene { scene: Scene, tracer: Tracer }
 
-fn Pair.of(eye_height: EyeHeight, fog_height: FogHeight, distance: Distance = 10_000.0) -> Pair {
-  crest = profile.parse(example_ridge.utf8_lossy()) catch _ { panic("the profile is valid") }
-  (ridge, fog) = (Ridge.new(crest, distance), Fog { height: fog_height })
-  Pair {
-    scene: Scene.new(eye_height, ridge, fog, default_haze),
-    tracer: Tracer { ridge, fog, haze: default_haze, absorption: Absorption.new(default_haze) },
+fn TracedScene.of(
+  eye_height: EyeHeight,
+  fog_height: FogHeight,
+  distance: Distance = 10_000.0,
+) -> TracedScene {
+  scene = scene_of(example_ridge.utf8_lossy(), distance, eye_height, fog_height, default_haze)
+  tracer = Tracer {
+    ridge: scene.ridge,
+    fog: Fog { height: fog_height },
+    haze: default_haze,
+    absorption: Absorption.new(default_haze),
   }
+
+  TracedScene { scene, tracer }
 }
 
 // The program's light, as a percentage of the true light.
-fn Pair.percent(self, look: Direction, sun: Direction, channel: Axis, paths: Int) -> F64 {
+fn TracedScene.percent(self, look: Direction, sun: Direction, channel: Axis, paths: Int) -> F64 {
   ray = Ray { origin: @scene.eye, direction: look }
   100.0 * @scene.light_from(look, sun).to_rgb().component(channel)
     / @tracer.light_along(ray, sun, channel, paths)
@@ -56,8 +63,8 @@ test "the chart's column is within README.md's limits, from above the fog and in
     (2.0, 650.0, 30.0, 8.0, 70.0),
     (2.0, 3_000.0, 30.0, 8.0, 41.0),
   )
-  pair = Pair.of(eye_height, fog_height)
-  percent = pair.percent(direction(elevation, -24.0), direction(sun_angle, 0.0), green, 20_000)
+  traced = TracedScene.of(eye_height, fog_height)
+  percent = traced.percent(direction(elevation, -24.0), direction(sun_angle, 0.0), green, 20_000)
   expect percent.is_near(measured, 2.5)  // A reviewer's own tracer gave those.
 
   (least, most) = promised(eye_height, fog_height, sun_angle)
@@ -75,16 +82,16 @@ test "daytime skies drawn at random are within README.md's limits, with any fog 
   var rng = random.new(u64(valley)), judged = 0
   fog_height = [0.0, 650.0, 3_000.0, 19_000.0][valley / 2] * rng.float().sqrt()
   eye_height = 1.0 + [fog_height * rng.float(), fog_height + 900.0 * rng.float()][valley % 2]
-  pair = Pair.of(eye_height, fog_height)
+  traced = TracedScene.of(eye_height, fog_height)
   while judged < 5 {
     // Most are low, where the light is furthest off.
     sun_angle = 90.0 * rng.float().powi(3)
     sun = direction(sun_angle, 360.0 * rng.float())
     look = direction(92.0 * rng.float().powi(3) - 2.0, 360.0 * rng.float())
-    if pair.scene.surface_toward(look, sun) != :sky { continue }
+    if traced.scene.surface_toward(look, sun) != :sky { continue }
 
     (least, most) = promised(eye_height, fog_height, sun_angle)
-    expect least <= pair.percent(look, sun, green, paths_for(fog_height - eye_height)) <= most
+    expect least <= traced.percent(look, sun, green, paths_for(fog_height - eye_height)) <= most
     judged += 1
   }
 }
@@ -113,11 +120,11 @@ test "the worst skies that were found are within README.md's limits, and near th
     (14_000.0, 20_000.0, 9.9, 180.0, 2.0, 90.0),
     (1.0, 20_000.0, 0.0, 180.0, -0.02, 150.0),
   )
-  pair = Pair.of(eye_height, fog_height)
+  traced = TracedScene.of(eye_height, fog_height)
   (look, sun) = (direction(elevation, bearing), direction(sun_angle, sun_bearing))
-  expect pair.scene.surface_toward(look, sun) == :sky
+  expect traced.scene.surface_toward(look, sun) == :sky
 
-  percent = pair.percent(look, sun, green, paths_for(fog_height - eye_height))
+  percent = traced.percent(look, sun, green, paths_for(fog_height - eye_height))
   (least, most) = promised(eye_height, fog_height, sun_angle)
   expect least <= percent <= most
   expect if percent < 100.0 { percent < least + 10.0 } else { percent > 0.75 * most }
@@ -125,13 +132,13 @@ test "the worst skies that were found are within README.md's limits, and near th
 
 test "late dusk opposite the sun is too blue, as README.md warns" {
   set_time_limit(120s)
-  pair = Pair.of(900.0, 0.0)
+  traced = TracedScene.of(900.0, 0.0)
   (look, sun) = (direction(8.0, -24.0), direction(-6.0, 180.0))
-  expect pair.percent(look, sun, blue, 100_000) > 1.5 * pair.percent(look, sun, red, 100_000)
+  expect traced.percent(look, sun, blue, 100_000) > 1.5 * traced.percent(look, sun, red, 100_000)
 }
 
 test "fog in a near ridge's shadow has nearly four times its true light, as README.md warns" {
   set_time_limit(120s)
-  pair = Pair.of(2.0, 650.0, 1_000.0)
-  expect 350.0 < pair.percent(direction(10.0, 0.0), direction(20.0, 0.0), green, 20_000) < 400.0
+  traced = TracedScene.of(2.0, 650.0, 1_000.0)
+  expect 350.0 < traced.percent(direction(10.0, 0.0), direction(20.0, 0.0), green, 20_000) < 400.0
 }

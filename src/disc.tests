@@ -1,13 +1,8 @@
 import vectors { Vec2 }
-import ./fog { Fog }
-import ./profile
-import ./ridge { Ridge }
+import ./fixtures { scene_of }
 
-// The crest is level, and 5.7 degrees up.
-fn wall() -> Scene {
-  crest = profile.parse("-5000 1000\n5000 1000") catch _ { panic("the profile is valid") }
-  Scene.new(500.0, Ridge.new(crest, 5_000.0), Fog { height: 0.0 }, 1.0)
-}
+// Its crest is 5.7 degrees up.
+fn level_ridge() -> Scene { scene_of("-5000 1000\n5000 1000") }
 
 // Returns the outline's points, having checked that all of it is on the sun's rim.
 fn rim_in(scene: Scene, picture: View?, sun: Direction) -> List<Vec2<F64>> {
@@ -24,7 +19,7 @@ fn rim_in(scene: Scene, picture: View?, sun: Direction) -> List<Vec2<F64>> {
 }
 
 test "the whole disc is outlined wherever it's clear of the land, even within one pixel" {
-  scene = wall()
+  scene = level_ridge()
   expect rim_in(scene, View.of(800, 80.0, -10.0, 26.0), planet.direction(9.0, 31.0)).size == 1441
   expect rim_in(scene, View.of(20, 80.0, -10.0, 26.0), planet.direction(9.0, -1.0)).size == 1441
   expect rim_in(scene, View.of(360, 360.0, 0.0, 90.0), planet.direction(90.0, 0.0)).size >= 1440
@@ -35,7 +30,7 @@ test "the whole disc is outlined wherever it's clear of the land, even within on
 }
 
 test "what's behind the land or outside the picture isn't outlined" {
-  scene = wall()
+  scene = level_ridge()
   picture = View.of(800, 80.0, -10.0, 26.0)
   for (angle, bearing) in [(5.0, 0.0), (-2.0, 0.0), (27.0, 0.0), (9.0, 41.0), (9.0, 180.0)] {
     expect rim_in(scene, picture, planet.direction(angle, bearing)).is_empty()

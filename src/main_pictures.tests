@@ -5,10 +5,10 @@ import server/scenarios
 import ./absorption { Absorption }
 import ./air { Haze }
 import ./film { Exposure }
+import ./fixtures { profile_of }
 import ./main { exposures_of, paints_in, pixels_of, skies, usual_ridge, with_tool }
 import ./model { Valley }
 import ./planet { Direction }
-import ./profile
 import ./skylight { Skylight }
 import ./spectrum { Rgb }
 
@@ -25,7 +25,7 @@ test "writes a panorama for each angle, with sky above and land below" with scen
 
 fn valley_of(haze: Haze, fog_height: F64, distance: F64, eye_height: F64) -> Valley {
   Valley {
-    profile: profile.parse(usual_ridge) catch _ { panic("the profile is valid") },
+    profile: profile_of(usual_ridge),
     distance,
     eye_height,
     fog_height,

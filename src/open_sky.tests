@@ -1,17 +1,12 @@
 import random
-import ./fog { Fog }
-import ./profile
-import ./ridge { Ridge }
+import ./fixtures { scene_of }
 
 test "every pixel of sky gets its share, and no other gets any, even with the sun filling a notch" {
   set_time_limit(120s)
 
   // The notch is about as wide as the sun, and ends 5 degrees up.
-  crest = profile.parse("-900 300\n-6 300\n-2 90\n3 90\n6 300\n900 300") catch _ {
-    panic("the profile is valid")
-  }
-
-  scene = Scene.new(2.0, Ridge.new(crest, 1_000.0), Fog { height: 0.0 }, 1.0)
+  scene =
+    scene_of("-900 300\n-6 300\n-2 90\n3 90\n6 300\n900 300", distance: 1_000.0, eye_height: 2.0)
   var rng = random.new(1)
   for _ in 0..100 {
     view =

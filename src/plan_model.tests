@@ -5,13 +5,11 @@ import random { Rng }
 import ./chart { Chart }
 import ./cloth { Cloth, ClothWidth, Meters, SquareSide }
 import ./film { Exposure }
-import ./fog { Fog }
+import ./fixtures { scene_of }
 import ./paints { Tolerance }
 import ./panorama { Panorama }
 import ./plan { Plan }
 import ./planet
-import ./profile
-import ./ridge { Ridge }
 import ./scene { Scene, Surface }
 import ./series { Shot }
 import ./view { Elevation, Side, Sweep, View }
@@ -34,8 +32,7 @@ pub fn Sample.of(scene: Scene, view: View, sun_angle: Elevation, bearing: F64) -
 // A jagged ridge, seen either whole or so close up that the sun's disc covers many pixels.
 pub fn Sample.drawn(edit rng: Rng) -> Sample {
   crest = List.filled_by(9, i => "{1_000 * i - 4_000} {300 + rng.below(1_200)}").join("\n")
-  ridge = Ridge.new(profile.parse(crest) catch _ { panic("the profile is valid") }, 8_000.0)
-  scene = Scene.new(600.0, ridge, Fog { height: 400.0 * rng.float() }, 1.0)
+  scene = scene_of(crest, distance: 8_000.0, eye_height: 600.0, fog_height: 400.0 * rng.float())
   width = Side(20 + 4 * rng.below(6))
   view = if rng.below(3) == 0 {
     View.of(width, 3.0, -0.5, 8.0)

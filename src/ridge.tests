@@ -1,4 +1,4 @@
-import ./profile
+import ./fixtures { ridge_of }
 
 type Hundreds = Int where 0 <= it <= 30
 type Offset = Int where -6_000 <= it <= 6_000
@@ -8,9 +8,9 @@ type Across = Int where -500_000 <= it <= 500_000
 type Up = Int where 0 <= it <= 20_000
 
 // A ridge 5 km ahead, with a station every 2 km from -4 km to 4 km.
-fn ridge_of(heights: [Hundreds; 5]) -> Ridge {
+fn ridge_through(heights: [Hundreds; 5]) -> Ridge {
   lines = List.filled_by(5, i => "{2_000 * i - 4_000} {100 * heights[i]}")
-  Ridge.new(profile.parse(lines.join("\n")) catch _ { panic("it's in order") }, 5_000.0)
+  ridge_of(lines.join("\n"), 5_000.0)
 }
 
 // The slow model walks toward the sun until it has passed the ridge's plane, and compares its
@@ -32,7 +32,7 @@ fn depth_below_crest(heights: [Hundreds; 5], start: Point, sun: Direction) -> F6
 }
 
 test "a peak 1,000 m above the eye and 5 km off hides a sun below 11.3 degrees" {
-  ridge = ridge_of([0, 5, 11, 5, 0])
+  ridge = ridge_through([0, 5, 11, 5, 0])
   eye = planet.overhead(100.0)
   expect ridge.shades(eye, planet.direction(11.2, 0.0))
   expect not ridge.shades(eye, planet.direction(11.4, 0.0))
@@ -40,7 +40,7 @@ test "a peak 1,000 m above the eye and 5 km off hides a sun below 11.3 degrees" 
 }
 
 test "a long, level ridge is as high in the middle as at its ends" {
-  ridge = Ridge.new(profile.parse("-200000 2000\n200000 2000"), 10_000.0)
+  ridge = ridge_of("-200000 2000\n200000 2000", 10_000.0)
   eye = planet.overhead(900.0)
   expect ridge.shades(eye, planet.direction(6.2, 0.0))
   expect not ridge.shades(eye, planet.direction(6.3, 0.0))
@@ -53,7 +53,7 @@ test "anywhere on any ridge, the crest is as far above the ground as the profile
 ) {
   if one.0 == other.0 { return }
   (left, right) = if one.0 < other.0 { (one, other) } else { (other, one) }
-  ridge = Ridge.new(profile.parse("{left.0} {left.1}\n{right.0} {right.1}"), distance)
+  ridge = ridge_of("{left.0} {left.1}\n{right.0} {right.1}", distance)
   for share in [0.001, 0.13, 0.5, 0.77, 0.999] {
     x = F64(left.0) + F64(right.0 - left.0) * share
     crest = F64(left.1) + F64(right.1 - left.1) * share
@@ -70,7 +70,7 @@ test "the shadow is where a walk toward the sun meets the ridge" (
   y: Offset,
   height: Hundreds,
 ) {
-  ridge = ridge_of(heights)
+  ridge = ridge_through(heights)
   point = planet.overhead(50.0 * F64(height) + 20.0) + vec3(F64(x) + 0.3, F64(y) + 4_000.5, 0.0)
   for elevation in [-1.0, 2.0, 9.0, 25.0, 90.0] {
     for bearing in [0.0, -25.0, 50.0, 90.0, 170.0] {
@@ -88,7 +88,7 @@ test "along a ray, the shadow only begins or ends at one of its edges" (
   elevation: Elevation,
   bearing: Bearing,
 ) {
-  ridge = ridge_of(heights)
+  ridge = ridge_through(heights)
   look = planet.direction(F64(elevation) / 3.0, F64(bearing) / 3.0)
   ray = Ray { origin: planet.overhead(700.0), direction: look }
   step =
@@ -108,5 +108,5 @@ test "along a ray, the shadow only begins or ends at one of its edges" (
 test "a ray straight at the sun crosses no edge" {
   sun = planet.direction(5.0, 12.0)
   ray = Ray { origin: planet.overhead(100.0), direction: sun }
-  expect ridge_of([3, 9, 2, 20, 0]).shadow_edges(ray, sun).is_empty()
+  expect ridge_through([3, 9, 2, 20, 0]).shadow_edges(ray, sun).is_empty()
 }

@@ -1,23 +1,14 @@
 import random { Rng }
+import ./fixtures { no_peaks, profile_of, ridge_of, scene_of }
 import ./fog { FogHeight }
 import ./model { Valley }
-import ./profile { Profile }
 import ./ridge { Distance }
 import ./spectrum { Rgb, luminance }
 
-fn profile_of(text: Str) -> Profile {
-  profile.parse(text) catch _ { panic("the profile is valid") }
-}
-
-// A ridge is 5 km ahead, unless a test says otherwise.
-fn ridge_of(text: Str) -> Ridge { Ridge.new(profile_of(text), 5_000.0) }
-
 fn open_scene(eye_height: EyeHeight, haze: Haze) -> Scene {
-  Scene.new(eye_height, ridge_of(no_peaks), no_fog, haze)
+  scene_of(no_peaks, eye_height: eye_height, haze: haze)
 }
 
-const no_fog = Fog { height: 0.0 }
-const no_peaks = "0 0\n1 0"
 const two_peaks = "-6000 0\n-1000 1500\n0 800\n800 1300\n6000 0"
 
 fn Scene.color(self, elevation: F64, bearing: F64, sun_angle: F64) -> Rgb {
@@ -25,17 +16,16 @@ fn Scene.color(self, elevation: F64, bearing: F64, sun_angle: F64) -> Rgb {
 }
 
 // A scene, and the slow model of the same valley.
-type Pair { scene: Scene, valley: Valley }
+type ModeledScene { scene: Scene, valley: Valley }
 
-fn Pair.of(
+fn ModeledScene.of(
   crest: Str,
   eye_height: EyeHeight,
   fog_height: FogHeight,
   haze: Haze,
   distance: Distance = 5_000.0,
-) -> Pair {
-  scene =
-    Scene.new(eye_height, Ridge.new(profile_of(crest), distance), Fog { height: fog_height }, haze)
+) -> ModeledScene {
+  scene = scene_of(crest, distance, eye_height, fog_height, haze)
   valley = Valley {
     profile: profile_of(crest),
     distance,
@@ -45,13 +35,13 @@ fn Pair.of(
     skylight: scene.skylight,
   }
 
-  Pair { scene, valley }
+  ModeledScene { scene, valley }
 }
 
 // A thousandth of a moonless sky. Fainter light may be off by as much as light that's this bright.
 const faintest = 1e-11
 
-fn Pair.agrees(self, look: Direction, sun: Direction) -> Bool {
+fn ModeledScene.agrees(self, look: Direction, sun: Direction) -> Bool {
   expected = @valley.light_from(look, sun).to_rgb()
   error = @scene.light_from(look, sun).to_rgb() - expected
   error.max_abs_component() <= 0.02 * max(expected.max_abs_component(), faintest)
@@ -59,11 +49,11 @@ fn Pair.agrees(self, look: Direction, sun: Direction) -> Bool {
 
 test "an open sky is within 2% of the slow model" {
   set_time_limit(120s)
-  pair = Pair.of(no_peaks, 300.0, 0.0, each(0.0, 2.0, 10.0))
+  modeled = ModeledScene.of(no_peaks, 300.0, 0.0, each(0.0, 2.0, 10.0))
   for sun_angle in [50.0, 3.0, -4.0] {
     sun = planet.direction(sun_angle, 0.0)
     for (elevation, bearing) in [(1.0, 5.0), (8.0, -20.0), (35.0, 90.0), (12.0, 180.0)] {
-      expect pair.agrees(planet.direction(elevation, bearing), sun)
+      expect modeled.agrees(planet.direction(elevation, bearing), sun)
     }
   }
 }
@@ -71,12 +61,12 @@ test "an open sky is within 2% of the slow model" {
 test "twilight is within 2% of the slow model, all the way down to night" {
   set_time_limit(120s)
   (eye_height, fog_height, haze) = each((2.0, 0.0, 0.0), (900.0, 650.0, 1.5), (3_000.0, 30.0, 10.0))
-  pair = Pair.of(two_peaks, eye_height, fog_height, haze)
+  modeled = ModeledScene.of(two_peaks, eye_height, fog_height, haze)
   for sun_angle in [-6.0, -8.0, -10.0, -12.0, -14.0, -16.0, -18.0, -20.0, -30.0] {
     sun = planet.direction(sun_angle, 60.0)
     for elevation in [-5.0, 0.5, 2.0, 3.5, 6.0, 11.0, 25.0, 80.0] {
       for bearing in [60.0, 5.0, -120.0] {
-        expect pair.agrees(planet.direction(elevation, bearing), sun)
+        expect modeled.agrees(planet.direction(elevation, bearing), sun)
       }
     }
   }
@@ -84,34 +74,34 @@ test "twilight is within 2% of the slow model, all the way down to night" {
 
 // Ordinary steps were 9% off here, since one of them covered all the air that's still in the sun.
 test "the last sliver of sunlit air is within 2% of the slow model" {
-  pair = Pair.of(no_peaks, 3_000.0, 30.0, 0.0)
-  expect pair.agrees(planet.direction(-1.25, 14.68), planet.direction(-19.66, -8.29))
+  modeled = ModeledScene.of(no_peaks, 3_000.0, 30.0, 0.0)
+  expect modeled.agrees(planet.direction(-1.25, 14.68), planet.direction(-19.66, -8.29))
 }
 
 // After sunset the sunbeams skim the fog, which casts a shadow nearly as sharp as the planet's.
 test "the shadow of a deep fog on the sky is within 2% of the slow model" {
   set_time_limit(120s)
-  pair = Pair.of(no_peaks, 3_000.0, 2_000.0, 0.0)
-  expect pair.agrees(planet.direction(3.4, -31.65), planet.direction(-6.84, -3.25))
-  expect pair.agrees(planet.direction(-0.78, -11.84), planet.direction(-10.12, 4.36))
+  modeled = ModeledScene.of(no_peaks, 3_000.0, 2_000.0, 0.0)
+  expect modeled.agrees(planet.direction(3.4, -31.65), planet.direction(-6.84, -3.25))
+  expect modeled.agrees(planet.direction(-0.78, -11.84), planet.direction(-10.12, 4.36))
 
-  above = Pair.of(no_peaks, 20_000.0, 5_000.0, 0.0)
+  above = ModeledScene.of(no_peaks, 20_000.0, 5_000.0, 0.0)
   expect above.agrees(planet.direction(-2.81, 21.37), planet.direction(-10.33, 4.52))
 
   // Leaving out the light in the shadow's soft rim made this one 2% too dark.
-  skimming = Pair.of(no_peaks, 11_191.87, 10_999.53, 15.87)
+  skimming = ModeledScene.of(no_peaks, 11_191.87, 10_999.53, 15.87)
   expect skimming.agrees(planet.direction(-0.5756, 7.6), planet.direction(-5.9758, 28.578))
 }
 
 test "the thickest haze is within 2% of the slow model, from inside it and from above" {
   set_time_limit(120s)
   (eye_height, haze) = each((1.0, 30.0), (1.0, 100.0), (900.0, 100.0), (3_000.0, 100.0))
-  pair = Pair.of(no_peaks, eye_height, 0.0, haze)
+  modeled = ModeledScene.of(no_peaks, eye_height, 0.0, haze)
   for sun_angle in [45.0, 11.0, 3.0, -4.0, -8.0, -12.0] {
     sun = planet.direction(sun_angle, 0.0)
     for elevation in [-7.3, -2.0, 0.5, 4.0, 7.0, 11.0, 30.0] {
       for bearing in [8.0, 150.0] {
-        expect pair.agrees(planet.direction(elevation, bearing), sun)
+        expect modeled.agrees(planet.direction(elevation, bearing), sun)
       }
     }
   }
@@ -121,24 +111,24 @@ test "the sun's disc is within 2% of the slow model, unless the ridge or the pla
   set_time_limit(120s)
   (eye_height, fog_height, haze) =
     each((2.0, 0.0, 0.0), (900.0, 650.0, 1.5), (300.0, 650.0, 10.0), (900.0, 0.0, 100.0))
-  pair = Pair.of(two_peaks, eye_height, fog_height, haze)
+  modeled = ModeledScene.of(two_peaks, eye_height, fog_height, haze)
   for sun_angle in [90.0, 30.0, 12.0, 6.0, 3.0, 1.0, 0.0, -0.5, -2.0] {
     for bearing in [0.0, 70.0] {
       sun = planet.direction(sun_angle, bearing)
       for off_center in [0.0, 0.26, 0.28] {
-        expect pair.agrees(planet.direction(sun_angle + off_center, bearing), sun)
+        expect modeled.agrees(planet.direction(sun_angle + off_center, bearing), sun)
       }
     }
   }
 }
 
 // Draws a valley from the whole range of every option, with most of them near the usual.
-fn Pair.drawn(edit rng: Rng) -> Pair {
+fn ModeledScene.drawn(edit rng: Rng) -> ModeledScene {
   crest = List.filled_by(5, i => "{2_500 * i - 5_000} {rng.below(2_500)}").join("\n")
   eye_height = F64(20_000.0).pow(rng.float())
   fog_height = if rng.below(4) == 0 { 0.0 } else { F64(20_000.0).pow(rng.float().sqrt()) }
   haze = 100.0 * rng.float().powi(3)
-  Pair.of(crest, eye_height, fog_height, haze, F64(500_000.0).pow(rng.float().sqrt()))
+  ModeledScene.of(crest, eye_height, fog_height, haze, F64(500_000.0).pow(rng.float().sqrt()))
 }
 
 // Most are near the horizon and ahead, as the sun and the picture usually are.
@@ -153,11 +143,11 @@ fn drawn_direction(edit rng: Rng, lowest: F64) -> Direction {
 test "lines of sight drawn at random, in valleys drawn at random, are within 2% of the slow model" {
   set_time_limit(120s)
   var rng = random.new(u64(each(0..20)))
-  pair = Pair.drawn(edit rng)
+  modeled = ModeledScene.drawn(edit rng)
   for _ in 0..50 {
     sun = drawn_direction(edit rng, -20.0)
     look = drawn_direction(edit rng, -10.0)
-    expect pair.agrees(look, sun)
+    expect modeled.agrees(look, sun)
   }
 }
 
@@ -196,30 +186,30 @@ test "a line of sight ends on the sun, the sky or the ground" {
 }
 
 test "a sky with the ridge's shadow across it is within 2% of the slow model" {
-  pair = Pair.of(two_peaks, 300.0, 0.0, 5.0)
+  modeled = ModeledScene.of(two_peaks, 300.0, 0.0, 5.0)
   for sun_angle in [10.0, 3.0] {
     sun = planet.direction(sun_angle, -6.0)
     for (elevation, bearing) in [(14.5, -11.0), (8.0, 0.0), (30.0, 40.0), (2.0, 170.0)] {
-      expect pair.agrees(planet.direction(elevation, bearing), sun)
+      expect modeled.agrees(planet.direction(elevation, bearing), sun)
     }
   }
 }
 
 test "a ridge whose points are far apart, and its shadow, are within 2% of the slow model" {
   set_time_limit(120s)
-  pair = Pair.of("-300000 1200\n80000 2500\n450000 0", 900.0, 650.0, 3.0, 12_000.0)
+  modeled = ModeledScene.of("-300000 1200\n80000 2500\n450000 0", 900.0, 650.0, 3.0, 12_000.0)
   for (sun_angle, sun_bearing) in [(2.0, 0.0), (5.0, -50.0), (9.0, 20.0), (1.0, 180.0)] {
     sun = planet.direction(sun_angle, sun_bearing)
     for elevation in [-6.0, 0.5, 3.0, 5.5, 8.0] {
       for bearing in [-80.0, -30.0, 0.0, 60.0] {
-        expect pair.agrees(planet.direction(elevation, bearing), sun)
+        expect modeled.agrees(planet.direction(elevation, bearing), sun)
       }
     }
   }
 }
 
 test "the ridge hides the sun and the sky, but not the ground in front of it" {
-  scene = Scene.new(300.0, ridge_of(two_peaks), no_fog, 1.0)
+  scene = scene_of(two_peaks, eye_height: 300.0)
   sun = planet.direction(4.0, 0.0)
   expect scene.surface_toward(sun, sun) == :ridge
   expect scene.surface_toward(planet.direction(6.0, 0.0), sun) == :sky
@@ -228,7 +218,7 @@ test "the ridge hides the sun and the sky, but not the ground in front of it" {
 }
 
 test "the ridge's face glows red when the sun sets behind the painter" {
-  scene = Scene.new(300.0, ridge_of(two_peaks), no_fog, 1.0)
+  scene = scene_of(two_peaks, eye_height: 300.0)
   look = planet.direction(11.0, -11.0)
   lit = scene.light_from(look, planet.direction(1.0, 180.0)).to_rgb()
   backlit = scene.light_from(look, planet.direction(1.0, 0.0)).to_rgb()
@@ -237,17 +227,17 @@ test "the ridge's face glows red when the sun sets behind the painter" {
 
 test "a sky seen through fog is within 2% of the slow model" {
   set_time_limit(120s)
-  pair = Pair.of(two_peaks, each(20.0, 500.0), 600.0, 1.0)
+  modeled = ModeledScene.of(two_peaks, each(20.0, 500.0), 600.0, 1.0)
   for sun_angle in [40.0, 9.0, -2.0] {
     sun = planet.direction(sun_angle, -6.0)
     for (elevation, bearing) in [(17.0, -11.0), (9.5, 0.0), (0.2, 60.0), (2.0, 170.0)] {
-      expect pair.agrees(planet.direction(elevation, bearing), sun)
+      expect modeled.agrees(planet.direction(elevation, bearing), sun)
     }
   }
 }
 
 // Sweeps the view below the skyline, and returns what each line of sight ended on.
-fn Pair.expect_land_to_agree(self, sun: Direction) -> List<Surface> {
+fn ModeledScene.expect_land_to_agree(self, sun: Direction) -> List<Surface> {
   var surfaces = List<Surface>()
   for elevation in [-14.0, -9.0, -6.5, -3.0, -1.0, 0.5] {
     for bearing in [-30.0, -12.0, -2.0, 5.0, 17.0] {
@@ -264,7 +254,7 @@ test "the shadow in the fog and haze in front of the ridge is within 2% of the s
   set_time_limit(120s)
   (eye_height, fog_height, haze) =
     each((700.0, 500.0, 1.0), (400.0, 650.0, 3.0), (700.0, 0.0, 10.0))
-  pair = Pair.of(two_peaks, eye_height, fog_height, haze)
+  modeled = ModeledScene.of(two_peaks, eye_height, fog_height, haze)
   for (sun_angle, sun_bearing) in [
     (3.0, 0.0),
     (7.0, -6.0),
@@ -272,7 +262,7 @@ test "the shadow in the fog and haze in front of the ridge is within 2% of the s
     (16.0, -12.0),
     (9.0, 50.0),
   ] {
-    surfaces = pair.expect_land_to_agree(planet.direction(sun_angle, sun_bearing))
+    surfaces = modeled.expect_land_to_agree(planet.direction(sun_angle, sun_bearing))
     expect surfaces.all(surface => surface is :ridge | :ground)
     expect surfaces.has(:ridge) and surfaces.has(:ground)
   }
@@ -280,14 +270,14 @@ test "the shadow in the fog and haze in front of the ridge is within 2% of the s
 
 test "land that the sun shines on is within 2% of the slow model" {
   set_time_limit(120s)
-  pair = Pair.of(two_peaks, 700.0, 0.0, 0.5)
+  modeled = ModeledScene.of(two_peaks, 700.0, 0.0, 0.5)
   for (sun_angle, sun_bearing) in [(60.0, 20.0), (15.0, 140.0), (1.0, 180.0), (-0.9, 180.0)] {
-    _ = pair.expect_land_to_agree(planet.direction(sun_angle, sun_bearing))
+    _ = modeled.expect_land_to_agree(planet.direction(sun_angle, sun_bearing))
   }
 }
 
 test "fog is bright where the sun comes through a notch, and dim and blue behind a peak" {
-  scene = Scene.new(700.0, ridge_of(two_peaks), Fog { height: 500.0 }, 1.0)
+  scene = scene_of(two_peaks, eye_height: 700.0, fog_height: 500.0)
   sun = planet.direction(9.0, 0.0)
   shaft = scene.light_from(planet.direction(-7.0, 0.0), sun).to_rgb()
   shadow = scene.light_from(planet.direction(-3.5, -14.0), sun).to_rgb()
@@ -296,7 +286,7 @@ test "fog is bright where the sun comes through a notch, and dim and blue behind
 }
 
 test "under a wall that hides the sun, the air has only skylight" {
-  scene = Scene.new(100.0, ridge_of("-90000 9000\n90000 9000"), Fog { height: 500.0 }, 3.0)
+  scene = scene_of("-90000 9000\n90000 9000", eye_height: 100.0, fog_height: 500.0, haze: 3.0)
   sun = planet.direction(12.0, 0.0)
   for y in 0..50 {
     point = planet.overhead(10.0 * F64(y) + 5.0) + planet.direction(0.0, 0.0) * (99.0 * F64(y))
@@ -329,7 +319,7 @@ fn Scene.expect_sane_light(self) {
 test "at the ends of every range, light is a number between none and the sun's own" {
   set_time_limit(120s)
   open = open_scene(1.0, each(0.0, 100.0))
-  wall = profile.parse("-500000 20000\n0 0\n1e-300 20000\n500000 20000")
+  largest = "-500000 20000\n0 0\n1e-300 20000\n500000 20000"
   for eye_height in [1.0, 20_000.0] {
     for height in [0.0, 0.001, 1.0, 20_000.0] {
       for distance in [1.0, 500_000.0] {
@@ -338,7 +328,7 @@ test "at the ends of every range, light is a number between none and the sun's o
           ..open,
           eye,
           fog: Fog { height },
-          ridge: Ridge.new(wall, distance),
+          ridge: ridge_of(largest, distance),
         }.expect_sane_light()
       }
     }

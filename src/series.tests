@@ -1,7 +1,5 @@
 import random { Rng }
-import ./fog { Fog }
-import ./profile
-import ./ridge { Ridge }
+import ./fixtures { scene_of }
 import ./scene { Surface }
 import ./spectrum { Rgb }
 
@@ -27,13 +25,10 @@ test "other exposures are refused" {
 // From a ridge that towers over the painter to one that she looks down on.
 fn drawn_scene(edit rng: Rng) -> Scene {
   crest = List.filled_by(7, i => "{1_500 * i - 4_500} {500 + rng.below(1_500)}").join("\n")
-  ridge = Ridge.new(
-    profile.parse(crest) catch _ { panic("the profile is valid") },
-    2_000.0 + 6_000.0 * rng.float(),
-  )
-
-  fog = Fog { height: 300.0 * F64(rng.below(2)) }
-  Scene.new(F64(3_000.0).pow(rng.float()), ridge, fog, 4.0 * rng.float())
+  distance = 2_000.0 + 6_000.0 * rng.float()
+  fog_height = 300.0 * F64(rng.below(2))
+  eye_height = F64(3_000.0).pow(rng.float())
+  scene_of(crest, distance, eye_height, fog_height, haze: 4.0 * rng.float())
 }
 
 fn average_of(lights: [Rgb]) -> Rgb {
@@ -92,11 +87,7 @@ test "whatever else is in a picture, its sky is neither burned out nor needlessl
 
 // Its crest is 16.6 degrees up.
 fn wall() -> Scene {
-  crest = profile.parse("-2000 0\n-1000 300\n1000 300\n2000 0") catch _ {
-    panic("the profile is valid")
-  }
-
-  Scene.new(2.0, Ridge.new(crest, 1_000.0), Fog { height: 0.0 }, 1.5)
+  scene_of("-2000 0\n-1000 300\n1000 300\n2000 0", distance: 1_000.0, eye_height: 2.0, haze: 1.5)
 }
 
 test "a thin strip of sky is exposed within half a stop of a thicker one" {
@@ -127,8 +118,13 @@ fn drawn_notches(edit rng: Rng) -> Scene {
     )
   }
 
-  ridge = Ridge.new(profile.parse("{crest}9000 1000") catch _ { panic("it's valid") }, 1_000.0)
-  Scene.new(2.0, ridge, Fog { height: 100.0 * F64(rng.below(2)) }, 4.0 * rng.float())
+  scene_of(
+    "{crest}9000 1000",
+    distance: 1_000.0,
+    eye_height: 2.0,
+    fog_height: 100.0 * F64(rng.below(2)),
+    haze: 4.0 * rng.float(),
+  )
 }
 
 test "however little sky there is, in a strip or in notches, its average isn't burned out" {

@@ -2,12 +2,10 @@
 import random { Rng }
 import vectors { vec3 }
 import ./disc
-import ./fog { Fog }
+import ./fixtures { cliff, cliff_view, profile_of, scene_of }
 import ./plan_model { Sample }
 import ./planet
 import ./profile { Profile }
-import ./ridge { Ridge }
-import ./scene { Scene }
 import ./view { View }
 
 // Calls `check` with drawn plans, and their sheets.
@@ -99,11 +97,7 @@ test "each pixel of a part is filled once with its paint, each where ridge meets
 }
 
 test "a pixel where ridge meets ground has its square's land paint, and stays white in a square with none" {
-  // Each pixel is 2 degrees. The crest is in row 2 and the foot in row 7. The ridge ends in a cliff
-  // in column 5, and beyond it the horizon is in row 5.
-  crest = profile.parse("-5000 1000\n100 1000") catch _ { panic("the profile is valid") }
-  scene = Scene.new(500.0, Ridge.new(crest, 5_000.0), Fog { height: 300.0 }, 1.0)
-  view = View.of(10, 20.0, -10.0, 10.0) else panic("it has 10 rows")
+  (scene, view) = (cliff(), cliff_view())
   expect kinds_shown(Sample.of(scene, view, 30.0, 0.0).plan(Cloth.of(view, 1, 0.5), 0)) == [
     "ssssssssss",
     "ssssssssss",
@@ -220,11 +214,13 @@ fn segments_of(element: Str) -> List<Segment> {
 
 test "a ridge below the horizon has its crest drawn, even in fog, but not its foot" {
   set_time_limit(120s)
-  crest = profile.parse("-6000 0\n-2000 700\n0 400\n2000 650\n6000 0") catch _ {
-    panic("the profile is valid")
-  }
-
-  scene = Scene.new(900.0, Ridge.new(crest, 10_000.0), Fog { height: 200.0 }, 1.5)
+  scene = scene_of(
+    "-6000 0\n-2000 700\n0 400\n2000 650\n6000 0",
+    distance: 10_000.0,
+    eye_height: 900.0,
+    fog_height: 200.0,
+    haze: 1.5,
+  )
   view = View.of(800, 80.0, -6.0, 0.0) else panic("it has 60 rows")
   lines = land_lines(draw(Sample.of(scene, view, 6.0, 0.0).plan(Cloth.of(view, 8, 1), 12)))
 
@@ -235,8 +231,7 @@ test "a ridge below the horizon has its crest drawn, even in fog, but not its fo
 }
 
 test "a cliff that rises far above the painter is drawn down to the ground" {
-  crest = profile.parse("0 3000\n5000 3000") catch _ { panic("the profile is valid") }
-  scene = Scene.new(500.0, Ridge.new(crest, 2_000.0), Fog { height: 0.0 }, 1.0)
+  scene = scene_of("0 3000\n5000 3000", distance: 2_000.0)
   view = View.of(20, 20.0, -20.0, 5.0) else panic("it has 25 rows")
   lines = land_lines(draw(Sample.of(scene, view, 6.0, 0.0).plan(Cloth.of(view, 1, 1), 12)))
 
@@ -247,14 +242,14 @@ test "a cliff that rises far above the painter is drawn down to the ground" {
 }
 
 // It may have cliffs at its ends, stretches with no height, and very thin spires and notches.
-fn drawn_profile(edit rng: Rng) -> Profile {
+fn drawn_points(edit rng: Rng) -> Text {
   var text = "", position = -rng.below(5_000)
   for _ in 0..10 {
     text.add("{position} {max(rng.below(2_000) - 600, 0)}\n")
     position += 1 + rng.below([10, 2_000][rng.below(2)])
   }
 
-  profile.parse(text) catch _ { panic("the profile is valid") }
+  text
 }
 
 // A slow model of the crest and the cliffs, wherever they're above the ground and not behind the
@@ -295,10 +290,10 @@ fn strays(lines: [Segment], others: [Segment], view: View) -> List<Vec2<F64>> {
 test "all of the crest that's in view is drawn, against sky or ground, and no other line is added" {
   set_time_limit(120s)
   var rng = random.new(u64(each(0..10))), judged = 0
-  crest = drawn_profile(edit rng)
+  points = drawn_points(edit rng)
   distance = 1_000.0 * F64(100.0).pow(rng.float().powi(2))
   eye_height = F64(8_000.0).pow(rng.float().sqrt())
-  scene = Scene.new(eye_height, Ridge.new(crest, distance), Fog { height: 300.0 }, 1.0)
+  scene = scene_of(points, distance, eye_height, fog_height: 300.0)
   while judged < 4 {
     span = 3.0 * F64(120.0).pow(rng.float())
     height = min(span * (0.3 + rng.float()), 90.0)
@@ -308,7 +303,7 @@ test "all of the crest that's in view is drawn, against sky or ground, and no ot
 
     svg = draw(Sample.of(scene, view, -9.0, 0.0).plan(Cloth.of(view, 8, 2), 255))
     (lines, skyline) = (land_lines(svg), segments_of(elements_of(svg, "skyline")[1]))
-    modeled = crest_in_sight(crest, distance, eye_height, view)
+    modeled = crest_in_sight(profile_of(points), distance, eye_height, view)
     expect strays(modeled, lines, view).first() is none
     expect strays(lines.filter(line => not skyline.has(line)), modeled, view).first() is none
     judged += 1
@@ -346,8 +341,7 @@ test "each part has its number in its square, clear of all the others, and on th
 }
 
 test "a number doesn't hide a sun that the picture's pixels have missed" {
-  crest = profile.parse("-5000 100\n5000 100") catch _ { panic("the profile is valid") }
-  scene = Scene.new(500.0, Ridge.new(crest, 5_000.0), Fog { height: 0.0 }, 1.0)
+  scene = scene_of("-5000 100\n5000 100")
   view = View.of(10, 80.0, 5.0, 85.0) else panic("it has 10 rows")
   plan = Sample.of(scene, view, 45.5, 0.8).plan(Cloth.of(view, 1, 1), 12)
   expect plan.coats[0].part.pixel_count() == 100 and not plan.sun_outline.is_empty()
@@ -358,8 +352,7 @@ test "a number doesn't hide a sun that the picture's pixels have missed" {
 }
 
 test "the printed page is turned to suit the sheet, so that its numbers are as large as they can be" {
-  crest = profile.parse("-5000 100\n5000 100") catch _ { panic("the profile is valid") }
-  scene = Scene.new(500.0, Ridge.new(crest, 5_000.0), Fog { height: 0.0 }, 1.0)
+  scene = scene_of("-5000 100\n5000 100")
   for (top, page) in [(20.0, "landscape"), (80.0, "portrait")] {
     view = View.of(10, 40.0, 0.0, top) else panic("it has rows")
     plan = Sample.of(scene, view, 10.0, 0.0).plan(Cloth.of(view, 1, 1), 12)

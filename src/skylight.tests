@@ -1,8 +1,7 @@
 import random { Rng }
 import ./bounces { Tracer }
+import ./fixtures { no_peaks, ridge_of }
 import ./fog { Fog }
-import ./profile
-import ./ridge { Ridge }
 import ./spectrum { Rgb, luminance }
 
 fn Skylight.on_ground(self, sun_angle: F64) -> Rgb {
@@ -68,8 +67,7 @@ test "by day, skylight is within 25% of following light through every bounce" {
   haze: Haze = 1.5
   absorption = Absorption.new(haze)
   skylight = Skylight.new(haze, absorption)
-  flat = profile.parse("0 0\n1 0") catch _ { panic("the profile is valid") }
-  tracer = Tracer { ridge: Ridge.new(flat, 5_000.0), fog: Fog { height: 0.0 }, haze, absorption }
+  tracer = Tracer { ridge: ridge_of(no_peaks), fog: Fog { height: 0.0 }, haze, absorption }
   paths = 10_000
   var rng = random.new(1)
   for (height, sun_angle) in [(2.0, 60.0), (900.0, 25.0), (900.0, 6.0), (6_000.0, 12.0)] {

@@ -1,7 +1,4 @@
-import ./fixtures { cliff, cliff_view }
-import ./fog { Fog }
-import ./profile
-import ./ridge { Ridge }
+import ./fixtures { cliff, cliff_view, scene_of }
 
 test "the skyline goes by each pixel's middle, and is 0 where there's no land" {
   scene = cliff()
@@ -14,8 +11,7 @@ test "the skyline goes by each pixel's middle, and is 0 where there's no land" {
 
 test "in a column that runs down the edge of a cliff, the skyline is still at the highest land" {
   // The last column and the cliff are both 45 degrees to the right.
-  ridge = Ridge.new(profile.parse("-1000 1000\n1000 1000"), 1_000.0)
-  scene = Scene.new(2.0, ridge, Fog { height: 0.0 }, 1.0)
+  scene = scene_of("-1000 1000\n1000 1000", distance: 1_000.0, eye_height: 2.0)
   view = View.of(46, 92.0, 0.0, 38.0) else panic("it has 19 rows")
   expect heights(scene, view, planet.direction(7.0, 7.0)).last() == 18
 }
