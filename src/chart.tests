@@ -1,5 +1,5 @@
 import random
-import ./plan_model { Sample }
+import ./samples { Sample }
 
 test "a chart that's given its rows has the picture's color in each, and no others" {
   set_time_limit(120s)

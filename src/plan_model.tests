@@ -1,76 +1,27 @@
-// The slow model of a printed plan, which follows the ticket's words a pixel at a time. It shares
-// the picture, the chart and what each line of sight ends on with the program, and nothing else.
+// The slow model of a printed plan, which follows NOTES.md's rules for plans a pixel at a time. It
+// shares the picture, the chart and what each line of sight ends on with the program, and nothing
+// else.
 import codec
-import random { Rng }
-import ./chart { Chart }
-import ./cloth { Cloth, ClothWidth, Meters, SquareSide }
-import ./film { Exposure }
-import ./fixtures { scene_of }
+import random
 import ./paints { Tolerance }
-import ./panorama { Panorama }
-import ./plan { Plan }
-import ./planet
-import ./scene { Scene, Surface }
-import ./series { Shot }
-import ./view { Elevation, Side, Sweep, View }
+import ./samples { Sample }
+import ./scene { Surface }
 
-// A picture with its chart, to make plans of.
-pub data Sample { scene: Scene, picture: Panorama, chart: Chart }
-
-pub fn Sample.of(scene: Scene, view: View, sun_angle: Elevation, bearing: F64) -> Sample {
-  shot = Shot {
-    sun_angle,
-    sun: planet.direction(sun_angle, bearing),
-    exposure: Exposure { tenths: 45 },
-  }
-
-  picture = panorama.render(scene, view, shot.sun, shot.exposure)
-  count = min(3, chart.sky_rows(scene, view, shot.sun, 1).size)
-  Sample { scene, picture, chart: Chart.of(scene, shot, picture, 1, :picked(count)) }
-}
-
-// A jagged ridge, seen either whole or so close up that the sun's disc covers many pixels.
-pub fn Sample.drawn(edit rng: Rng) -> Sample {
-  crest = List.filled_by(9, i => "{1_000 * i - 4_000} {300 + rng.below(1_200)}").join("\n")
-  scene = scene_of(crest, distance: 8_000.0, eye_height: 600.0, fog_height: 400.0 * rng.float())
-  width = Side(20 + 4 * rng.below(6))
-  view = if rng.below(3) == 0 {
-    View.of(width, 3.0, -0.5, 8.0)
-  } else {
-    View.of(width, 60.0, -12.0, 20.0)
-  }
-
-  Sample.of(scene, view else panic("it has rows"), Elevation(2.0 + 6.0 * rng.float()), rng.float())
-}
-
-// Round sizes are common, since they put pixels on lines and make ties.
-pub fn Sample.drawn_cloth(self, edit rng: Rng) -> Cloth {
-  step = [1, 10, 25][rng.below(3)]
-  width = ClothWidth(Meters.units(100 + step * rng.below(40)))
-  least = max(10, (2 * width.units).ceil_div(@picture.view.width))
-  side = SquareSide(Meters.units(least.round_up(step) + step * rng.below(20)))
-  Cloth.of(@picture.view, width, side) catch _ { panic("the grid is coarse enough") }
-}
-
-pub fn Sample.plan(self, cloth: Cloth, tolerance: Tolerance) -> Plan {
-  Plan.of(@scene, @picture, @chart, cloth, tolerance)
-}
-
-fn Sample.surface_at(self, x: F64, y: F64) -> Surface {
-  @scene.surface_toward(@picture.view.direction(x, y), @chart.shot.sun)
+fn surface_at(sample: Sample, x: F64, y: F64) -> Surface {
+  sample.scene.surface_toward(sample.picture.view.direction(x, y), sample.chart.shot.sun)
 }
 
 // A pixel, whose middle is `x` half pixels from the left edge and `y` from the bottom.
 pub data Dot { x: Int, y: Int, kind: Text, is_junction: Bool, levels: List<u8> }
 
-pub fn Sample.dot(self, column: Int, row: Int) -> Dot {
+pub fn dot_at(sample: Sample, column: Int, row: Int) -> Dot {
   spots = [(0.0, 0.0), (1.0, 0.0), (0.5, 0.5), (0.0, 1.0), (1.0, 1.0)]
-  surfaces = spots.map(((x, y)) => @surface_at(F64(column) + x, F64(row) + y))
+  surfaces = spots.map(((x, y)) => surface_at(sample, F64(column) + x, F64(row) + y))
   is_land = surfaces.all(it => it == :ridge) or surfaces.all(it => it == :ground)
-  color = @picture.color_at(column, row)
+  color = sample.picture.color_at(column, row)
   Dot {
     x: 2 * column + 1,
-    y: 2 * (@picture.view.height - row) - 1,
+    y: 2 * (sample.picture.view.height - row) - 1,
     kind: if surfaces.all(it => it == :sky) { "sky" } else if is_land { "land" } else { "neither" },
     is_junction: surfaces.all(it => it is :ridge | :ground) and not is_land,
     levels: [color.red(), color.green(), color.blue()],
@@ -78,11 +29,11 @@ pub fn Sample.dot(self, column: Int, row: Int) -> Dot {
 }
 
 // In pixels from the bottom edge.
-pub fn Sample.skyline_at(self, column: Int) -> Int {
+pub fn skyline_at(sample: Sample, column: Int) -> Int {
   var top = 0
-  for up in 1..=@picture.view.height {
-    middle = F64(@picture.view.height - up) + 0.5
-    if @surface_at(F64(column) + 0.5, middle) is :ridge | :ground { top = up }
+  for up in 1..=sample.picture.view.height {
+    middle = F64(sample.picture.view.height - up) + 0.5
+    if surface_at(sample, F64(column) + 0.5, middle) is :ridge | :ground { top = up }
   }
 
   top
@@ -110,7 +61,7 @@ type Patch { square: Int, size: Int, reading: Dot }
 // Takes the cloth's width and a square's side in centimeters.
 fn modeled(sample: Sample, cloth: Int, grid: Int, tolerance: Int) -> Text {
   (wide, high) = (sample.picture.view.width, sample.picture.view.height)
-  dots = List.filled_by(wide * high, at => sample.dot(at % wide, at / wide))
+  dots = List.filled_by(wide * high, at => dot_at(sample, at % wide, at / wide))
   across = cloth.ceil_div(grid)
   up = (high * cloth).ceil_div(wide * grid)
 
@@ -135,7 +86,7 @@ fn modeled(sample: Sample, cloth: Int, grid: Int, tolerance: Int) -> Text {
     }
   }
 
-  var paints = sample.chart.swatches.map(swatch => sample.dot(sample.chart.column, swatch.row))
+  var paints = sample.chart.swatches.map(swatch => dot_at(sample, sample.chart.column, swatch.row))
   for kind in ["sky", "land"] {
     readings = patches.map(patch => patch.reading).filter(reading => reading.kind == kind)
     if kind == "land" and readings.first() is some(first) { paints.push(first) }
@@ -181,7 +132,7 @@ fn modeled(sample: Sample, cloth: Int, grid: Int, tolerance: Int) -> Text {
   text.add("\n  across  skyline\n")
   for line in 0..=across {
     x = min(line * grid, cloth)
-    top = sample.skyline_at(min(x * wide / cloth, wide - 1))
+    top = skyline_at(sample, min(x * wide / cloth, wide - 1))
     text.add("{two_decimals(x, 1).pad_start(8)}{two_decimals(top * cloth, wide).pad_start(9)}\n")
   }
 

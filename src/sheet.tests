@@ -3,9 +3,10 @@ import random { Rng }
 import vectors { vec3 }
 import ./disc
 import ./fixtures { cliff, cliff_view, profile_of, scene_of }
-import ./plan_model { Sample }
+import ./plan_model { dot_at, skyline_at }
 import ./planet
 import ./profile { Profile }
+import ./samples { Sample }
 import ./view { View }
 
 // Calls `check` with drawn plans, and their sheets.
@@ -78,7 +79,7 @@ test "each pixel of a part is filled once with its paint, each where ridge meets
     filled = fills_of(svg)
     for row in 0..view.height {
       for column in 0..view.width {
-        dot = sample.dot(column, row)
+        dot = dot_at(sample, column, row)
         side = 2 * view.width * plan.cloth.side.units
         square = cloth.Square {
           across: dot.x * plan.cloth.width.units / side,
@@ -170,7 +171,7 @@ test "the skyline is drawn for every column, and the sun's outline where it was 
 
     expect steps[0] == 0.0
     expect heights
-      == List.filled_by(plan.cloth.view.width, column => F64(sample.skyline_at(column)))
+      == List.filled_by(plan.cloth.view.width, column => F64(skyline_at(sample, column)))
 
     found = disc.outline(sample.scene, plan.cloth.view, sample.chart.shot.sun)
     expect strokes_of(elements_of(svg, "sun")[1])
