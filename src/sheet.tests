@@ -36,13 +36,22 @@ fn number(element: Str, name: Str) -> F64 {
 
 fn content(element: Str) -> Text { "{(element.cut('>').1 else "").cut('<').0}" }
 
-const path_separators = ascii_set("MHVLz ")
+// The points of each stroke of a path.
+fn strokes_of(element: Str) -> List<Stroke> {
+  var path = attribute(element, "d"), strokes = List<Stroke>(), point = vec2(0.0, 0.0)
+  for letter in ["M", "H", "V", "L"] { path = path.replace(letter, ";{letter}") }
+  for command in path.split(';').list()[1..] {
+    point = match command[1..].trim_suffix("z").words().filter_map(word => word.to_float()) {
+      [x] if command[0] == 'H' => vec2(x, point.y)
+      [y] if command[0] == 'V' => vec2(point.x, y)
+      [x, y] => vec2(x, y)
+      else => panic("{command} has the wrong numbers")
+    }
 
-// The numbers of each stroke of a path.
-fn strokes_of(element: Str) -> List<List<F64>> {
-  attribute(element, "d").split('M').list()[1..].map(stroke => {
-    stroke.split_in(path_separators).filter_map(word => word.to_float())
-  })
+    if command[0] == 'M' { strokes.push([point]) } else { strokes[strokes.size - 1].push(point) }
+  }
+
+  strokes
 }
 
 // The size of the cloth as it's drawn.
@@ -51,14 +60,18 @@ fn drawn_size(svg: Str) -> (F64, F64) {
   (number(inner, "width"), number(inner, "height"))
 }
 
+fn pixel_corner(point: Vec2<F64>) -> (Int, Int) {
+  (point.x.to_int() else panic("it's whole"), point.y.to_int() else panic("it's whole"))
+}
+
 // The color of each pixel that's filled, by its column and row. None may be filled twice.
 fn fills_of(svg: Str) -> Map<(Int, Int), Text> {
   var filled = Map<(Int, Int), Text>()
   for element in elements_of(svg, "parts") {
     for box in strokes_of(element) {
-      [left, top, right, bottom, back] =
-        box.map(at => at.to_int() else panic("it's whole")) else panic("a box has five numbers")
-      expect back == left
+      [(left, top), (right, _), (_, bottom), back] =
+        box.map(point => pixel_corner(point)) else panic("a box has four corners")
+      expect back == (left, bottom)
       for row in top..bottom {
         for column in left..right {
           expect not filled.has((column, row))
@@ -146,9 +159,9 @@ test "the cloth and its grid are to scale, and each line has its meters clear of
     expect lines.size == uprights + plan.cloth.squares_up() + 1 and labels.size == lines.size + 1
     for at, line in lines {
       (step, drawn, length, axis, room) = if at < uprights {
-        (at, line[0], width, "x", 43.0)
+        (at, line[0].x, width, "x", 43.0)
       } else {
-        (at - uprights, height - line[1], height, "y", 13.0)
+        (at - uprights, height - line[0].y, height, "y", 13.0)
       }
 
       meters = min(F64(step) * F64(plan.cloth.side), length / per_meter)
@@ -162,20 +175,20 @@ test "the cloth and its grid are to scale, and each line has its meters clear of
 test "the skyline is drawn for every column, and the sun's outline where it was found" {
   set_time_limit(120s)
   for_drawn_sheets((sample, plan, svg) => {
-    // After its start, the path has where each level stretch ends, and then the next one's height.
+    // The path has the two ends of each level stretch in turn.
     [steps] = strokes_of(elements_of(svg, "skyline")[1]) else panic("it's one stroke")
     var heights = List<F64>()
-    for step in steps[1..].chunks(2) {
-      while F64(heights.size) < step[1] { heights.push(F64(plan.cloth.view.height) - step[0]) }
+    for ends in steps.chunks(2) {
+      while F64(heights.size) < ends[1].x { heights.push(F64(plan.cloth.view.height) - ends[0].y) }
     }
 
-    expect steps[0] == 0.0
+    expect steps[0].x == 0.0
     expect heights
       == List.filled_by(plan.cloth.view.width, column => F64(skyline_at(sample, column)))
 
     found = disc.outline(sample.scene, plan.cloth.view, sample.chart.shot.sun)
     expect strokes_of(elements_of(svg, "sun")[1])
-      == found.map(stroke => stroke.flat_map(point => [point.x.round_to(3), point.y.round_to(3)]))
+      == found.map(stroke => stroke.map(point => vec2(point.x.round_to(3), point.y.round_to(3))))
   })
 }
 
@@ -192,25 +205,13 @@ fn Segment.is_near(self, point: Vec2<F64>) -> Bool {
 fn land_lines(svg: Str) -> List<Segment> {
   svg.lines()
     .filter(line => line.starts_with("<path") and line.contains("stroke=\"#000\""))
-    .flat_map(element => segments_of(element))
+    .flat_map(element => segments_in(strokes_of(element)))
 }
 
-fn segments_of(element: Str) -> List<Segment> {
-  var path = attribute(element, "d"), segments = List<Segment>(), from = vec2(0.0, 0.0)
-  for letter in ["M", "H", "V", "L"] { path = path.replace(letter, ";{letter}") }
-  for command in path.split(';').list()[1..] {
-    to = match command[1..].words().filter_map(word => word.to_float()) {
-      [x] if command[0] == 'H' => vec2(x, from.y)
-      [y] => vec2(from.x, y)
-      [x, y] => vec2(x, y)
-      else => panic("{command} has the wrong numbers")
-    }
-
-    if command[0] != 'M' { segments.push(Segment { from, to }) }
-    from = to
-  }
-
-  segments
+fn segments_in(strokes: [Stroke]) -> List<Segment> {
+  strokes.flat_map(stroke => {
+    List.filled_by(stroke.size - 1, at => Segment { from: stroke[at], to: stroke[at + 1] })
+  })
 }
 
 test "a ridge below the horizon has its crest drawn, even in fog, but not its foot" {
@@ -303,7 +304,7 @@ test "all of the crest that's in view is drawn, against sky or ground, and no ot
     if chart.sky_rows(scene, view, planet.direction(-9.0, 0.0), 1).is_empty() { continue }
 
     svg = draw(Sample.of(scene, view, -9.0, 0.0).plan(Cloth.of(view, 8, 2), 255))
-    (lines, skyline) = (land_lines(svg), segments_of(elements_of(svg, "skyline")[1]))
+    (lines, skyline) = (land_lines(svg), segments_in(strokes_of(elements_of(svg, "skyline")[1])))
     modeled = crest_in_sight(profile_of(points), distance, eye_height, view)
     expect strays(modeled, lines, view).first() is none
     expect strays(lines.filter(line => not skyline.has(line)), modeled, view).first() is none
