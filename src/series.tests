@@ -31,12 +31,6 @@ fn drawn_scene(edit rng: Rng) -> Scene {
   scene_of(crest, distance, eye_height, fog_height, haze: 4.0 * rng.float())
 }
 
-fn average_of(lights: [Rgb]) -> Rgb {
-  var total = Rgb.zero()
-  for light in lights { total += light }
-  total / F64(lights.size)
-}
-
 // The light of every pixel whose middle shows one of these surfaces.
 fn lights_of(surfaces: [Surface], scene: Scene, view: View, sun: Direction) -> List<Rgb> {
   var lights = List<Rgb>()
@@ -52,18 +46,31 @@ fn lights_of(surfaces: [Surface], scene: Scene, view: View, sun: Direction) -> L
   lights
 }
 
-// Checks how light the sky and the whole picture look on average, where 1 is white. Returns false
-// if there's no sky.
-fn expect_good_exposure(scene: Scene, view: View, sun: Direction) -> Bool {
-  sky = lights_of([:sky], scene, view, sun)
-  if sky.is_empty() { return false }
+// How light the average of these looks, where 1 is white.
+fn level_of(lights: [Rgb], exposure: Exposure) -> F64 {
+  var total = Rgb.zero()
+  for light in lights { total += light }
+  spectrum.luminance(exposure.develop(total / F64(lights.size)))
+}
 
-  land = lights_of([:ridge, :ground], scene, view, sun)
+// Checks that the sky's average isn't burned out. Returns the exposure and the light of the sky's
+// pixels, or none if there's no sky.
+fn expect_unburned_sky(scene: Scene, view: View, sun: Direction) -> (Exposure, List<Rgb>)? {
+  sky = lights_of([:sky], scene, view, sun)
+  if sky.is_empty() { return none }
+
   exposure = meter(scene, view, sun)
-  sky_level = spectrum.luminance(exposure.develop(average_of(sky)))
-  whole_level = spectrum.luminance(exposure.develop(average_of(sky + land)))
-  expect sky_level < 0.9 and whole_level < 0.8
-  expect sky_level > 0.8 or whole_level > 0.7
+  expect level_of(sky, exposure) < 0.9
+  (exposure, sky)
+}
+
+// Also checks that the whole picture is neither too light nor needlessly dark. Returns false if
+// there's no sky.
+fn expect_good_exposure(scene: Scene, view: View, sun: Direction) -> Bool {
+  (exposure, sky) = expect_unburned_sky(scene, view, sun) else return false
+  whole_level = level_of(sky + lights_of([:ridge, :ground], scene, view, sun), exposure)
+  expect whole_level < 0.8
+  expect level_of(sky, exposure) > 0.8 or whole_level > 0.7
   true
 }
 
@@ -98,15 +105,6 @@ test "a thin strip of sky is exposed within half a stop of a thicker one" {
   expect 95 <= meter(scene, thin, sun).tenths <= 105
 }
 
-// Returns false if there's no sky.
-fn expect_allowed_for(scene: Scene, view: View, sun: Direction) -> Bool {
-  sky = lights_of([:sky], scene, view, sun)
-  if sky.is_empty() { return false }
-
-  expect spectrum.luminance(meter(scene, view, sun).develop(average_of(sky))) < 0.9
-  true
-}
-
 // A wall whose crest is 45 degrees up, with three notches of any width and depth.
 fn drawn_notches(edit rng: Rng) -> Scene {
   var crest = "-9000 1000\n"
@@ -136,6 +134,6 @@ test "however little sky there is, in a strip or in notches, its average isn't b
     view =
       View.of(60 + rng.below(100), 20.0 + 80.0 * rng.float(), -10.0, top) else panic("it has rows")
     sun = planet.direction(50.0 * rng.float().powi(2) - 12.0, 120.0 * rng.float() - 60.0)
-    if expect_allowed_for(scene, view, sun) { judged += 1 }
+    if expect_unburned_sky(scene, view, sun) is not none { judged += 1 }
   }
 }
