@@ -2,22 +2,22 @@
 // all around the planet, so that depends only on the point's height and on how high the sun is from
 // there, and one table serves every ray of every picture in a series.
 import ./air { Air, Haze }
-import ./grid { Grid }
 import ./planet { Direction, Point, Ray, Span }
 import ./spectrum { Spectrum }
+import ./spectrum_table { SpectrumTable }
 
 const sun_angles = 256
 const heights = 96
 const steps_to_space = 64
 
-// Across the grid, the sun climbs from the point's own horizon to overhead. Both sides go by a
+// Across the table, the sun climbs from the point's own horizon to overhead. Both sides go by a
 // square root, which crowds the entries near the horizon and the ground, where light changes
 // fastest. In thick haze it can still halve from one entry to the next, so they hold fourth roots,
 // which blend more truly.
-pub type Absorption { roots: Grid }
+pub type Absorption { roots: SpectrumTable }
 
 pub fn Absorption.new(haze: Haze) -> Absorption {
-  roots = Grid.of(sun_angles, heights, (across, up) => {
+  roots = SpectrumTable.of(sun_angles, heights, (across, up) => {
     height = up * up * planet.air_height
     horizon = planet.horizon_sine(height)
     sine = horizon + (1.0 - horizon) * across * across

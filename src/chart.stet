@@ -1,6 +1,6 @@
 // The paint chart of a panorama: a few of the pixels in one column of its sky.
 import colors { Color }
-import ./palette
+import ./chart_colors
 import ./panorama { Panorama }
 import ./planet { Direction }
 import ./scene { Scene }
@@ -120,7 +120,7 @@ fn pick_rows(rows: [Int], strip: [Color], count: ColorCount) -> List<Int> {
   claim result.size == count and every row in result { rows.has(row) }
   claim every i in 1..count { result[i - 1] < result[i] }
 
-  chosen = palette.choose(rows.map(row => strip[row]), count)
+  chosen = chart_colors.choose(rows.map(row => strip[row]), count)
   var picked = List<Int>()
   for at, row in rows {
     invariant picked.size == chosen[..at].count(is_chosen => is_chosen)

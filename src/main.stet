@@ -56,7 +56,7 @@ fn choice_for(options: Options, scene: Scene, view: View, shots: [Shot], column:
 fn run(options: Options) {
   // Exposures come from the scene, the view and the suns alone, so heights and plans can't change
   // them.
-  claim before series.plan(scene, view, angles, bearing, exposing) {
+  claim before series.shots_for(scene, view, angles, bearing, exposing) {
     is_scene_of(options, scene)
       and is_view_of(options, view)
       and identical(angles, options.sun.angles[..])
@@ -89,19 +89,19 @@ fn run(options: Options) {
   }
 
   // Charts are read in the rows of any --heights, and so no row wanders through the series.
-  claim before card.draw(paints) {
+  claim before card.draw(chart) {
     if options.heights is some(heights) {
-      chalk.are_rows_of(paints.rows(), paints.view, heights.degrees)
-        and every card.draw(earlier) returned _ { earlier.rows() == paints.rows() }
+      chalk.are_rows_of(chart.rows(), chart.view, heights.degrees)
+        and every card.draw(earlier) returned _ { earlier.rows() == chart.rows() }
     }
   }
 
   // Plans are of the picture that was just rendered and its chart, on the cloth that she asked for.
-  claim before Plan.of(scene, picture, paints, cloth, tolerance) {
+  claim before Plan.of(scene, picture, chart, cloth, tolerance) {
     last panorama.render returned rendered
       and last Chart.of(picture: rendered) returned charted
       and identical(picture, rendered)
-      and identical(paints, charted)
+      and identical(chart, charted)
       and is_scene_of(options, scene)
       and is_cloth_of(options, cloth)
       and tolerance == (options.tolerance else 12)
@@ -112,10 +112,10 @@ fn run(options: Options) {
   claim never uses files except [files.read, io.make_folders, io.save, io.remove]
   claim before io.save(_, bytes) {
     last panorama.render returned picture
-      and last Chart.of(picture: picture) returned paints
+      and last Chart.of(picture: picture) returned chart
       and (bytes == picture.to_ppm()
-        or bytes == card.draw(paints).bytes
-        or (last Plan.of(picture: picture) returned layout and bytes == sheet.draw(layout).bytes))
+        or bytes == card.draw(chart).bytes
+        or (last Plan.of(picture: picture) returned plan and bytes == sheet.draw(plan).bytes))
   }
 
   // All that's removed is the sheet of a picture that has just been saved without a plan.
@@ -151,7 +151,7 @@ fn run(options: Options) {
   asked_cloth = cloth_for(options, view)
   ridge = Ridge.new(read_profile(options.profile.path()), options.distance)
   scene = Scene.new(options.eye, ridge, Fog { height: options.fog }, options.haze)
-  shots = series.plan(scene, view, options.sun.angles, options.sun_bearing, options.exposure)
+  shots = series.shots_for(scene, view, options.sun.angles, options.sun_bearing, options.exposure)
   column = view.column_at(options.chart_at)
   choice = choice_for(options, scene, view, shots, column)
 
@@ -165,17 +165,17 @@ fn run(options: Options) {
 
     name = file_stem(index + 1, shots.size, shot.sun_angle)
     picture = panorama.render(scene, view, shot.sun, shot.exposure)
-    paints = Chart.of(scene, shot, picture, column, choice)
+    chart = Chart.of(scene, shot, picture, column, choice)
     io.save(picture_path(folder, name), picture.to_ppm())
     if asked_cloth is some(cloth) {
-      write_chart(folder, name, paints)
-      write_plan(folder, name, Plan.of(scene, picture, paints, cloth, options.match_levels()))
+      write_chart(folder, name, chart)
+      write_plan(folder, name, Plan.of(scene, picture, chart, cloth, options.match_levels()))
     } else {
       // The old sheet goes straight after the picture is saved. Any sooner, and a picture that
       // can't be saved would lose its sheet. Any later, and a chart that can't be saved or printed
       // would leave that sheet beside the new picture.
       remove_old_sheet(sheet_path(folder, name))
-      write_chart(folder, name, paints)
+      write_chart(folder, name, chart)
     }
   }
 }

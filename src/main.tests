@@ -31,12 +31,12 @@ pub fn exposures_of(arguments: Str) -> List<Text> {
 }
 
 // A line of a printed chart.
-pub data Paint { hex: Text, elevation: F64, percent_up: F64, label: Text }
+pub data PrintedSwatch { hex: Text, elevation: F64, percent_up: F64, label: Text }
 
-pub fn paints_in(chart: Str) -> List<Paint> {
+pub fn swatches_in(chart: Str) -> List<PrintedSwatch> {
   chart.lines().filter(line => line.starts_with("  #")).map(line => {
     [hex, degrees, percent] = line.words().list() else panic("a line has three columns")
-    Paint {
+    PrintedSwatch {
       hex,
       elevation: degrees.trim_suffix("°").to_float() else panic("not an angle"),
       percent_up: percent.trim_suffix("%").to_float() else panic("not a percentage"),

@@ -1,7 +1,7 @@
 // Tests of which files the command replaces and removes, and of what a failure leaves.
 import server/scenarios { read_file, run_command, write_file }
 import ./main {
-  expect_refusal, paints_in, pixels_of, plan_ridge, printed, skies, with_ridge, with_tool,
+  expect_refusal, pixels_of, plan_ridge, printed, skies, swatches_in, with_ridge, with_tool,
 }
 
 test "a folder that can't be written is reported" with scenarios {
@@ -19,7 +19,7 @@ test "a run replaces its own files alone, and keeps those it wrote before a fail
     write_file("out/02-sun+3.ppm/in-the-way", "")
     outcome = skies("--sun 5,3,1")
     expect outcome.exit_code == 1 and outcome.stderr.contains("02-sun+3.ppm")
-    expect paints_in(outcome.stdout).size == 7
+    expect swatches_in(outcome.stdout).size == 7
     _ = pixels_of("01-sun+5")
     expect scenarios.count_files_containing("P6") == 1
     expect read_file("out/notes.txt") == "more ochre"

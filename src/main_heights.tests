@@ -1,6 +1,6 @@
 // Tests of the charts that are read at --heights.
 import server/scenarios { read_file, run_command }
-import ./main { expect_printed, exposures_of, paints_in, pixels_of, skies, with_tool }
+import ./main { expect_printed, exposures_of, pixels_of, skies, swatches_in, with_tool }
 
 test "with --heights, every chart of a series is read in the same rows" with scenarios {
   set_time_limit(120s)
@@ -76,7 +76,7 @@ test "the heights that a chart printed give the same chart, card, plan and sheet
   set_time_limit(120s)
   with_tool(() => {
     picked = skies("--sun 4 --cloth 8")
-    heights = paints_in(picked.stdout).reversed().map(paint => "{paint.elevation}").join(",")
+    heights = swatches_in(picked.stdout).reversed().map(swatch => "{swatch.elevation}").join(",")
     expect run_command("ridge -o again --width 40 --sun 4 --cloth 8 --heights {heights}") == picked
     for file in ["01-sun+4.svg", "01-sun+4-plan.svg"] {
       expect read_file("out/{file}") is some(svg) and read_file("again/{file}") == svg

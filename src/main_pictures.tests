@@ -6,7 +6,7 @@ import ./absorption { Absorption }
 import ./air { Haze }
 import ./film { Exposure }
 import ./fixtures { profile_of }
-import ./main { exposures_of, paints_in, pixels_of, skies, usual_ridge, with_tool }
+import ./main { exposures_of, pixels_of, skies, swatches_in, usual_ridge, with_tool }
 import ./model { Valley }
 import ./planet { Direction }
 import ./skylight { Skylight }
@@ -144,8 +144,8 @@ test "the sky isn't burned out to white when the ridge or the sun fills most of 
     "--sun 90 --span 1 --top 90 --bottom 89.7",
   )
   with_tool(() => {
-    [paint] = paints_in(skies("{view} --colors 1").stdout) else panic("there's one color")
-    levels = codec.from_hex(paint.hex[1..]) else panic("a color is in hex")
+    [swatch] = swatches_in(skies("{view} --colors 1").stdout) else panic("there's one color")
+    levels = codec.from_hex(swatch.hex[1..]) else panic("a color is in hex")
     expect average(levels) < 230
   })
 }

@@ -35,7 +35,7 @@ spec fn is_next_sun(options: Options, sun: Direction) -> Bool {
 
 // Whether this is the exposure of the first shot that has no picture yet.
 spec fn is_next_exposure(exposure: Exposure) -> Bool {
-  last series.plan returned shots
+  last series.shots_for returned shots
     and shots.get(panorama.render.calls.size) is some(shot)
     and exposure == shot.exposure
 }

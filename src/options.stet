@@ -4,7 +4,7 @@ import ./air { Haze }
 import ./chart { ColorCount }
 import ./cloth { ClothWidth, SquareSide }
 import ./fog { FogHeight }
-import ./paints { Tolerance }
+import ./plan_paints { Tolerance }
 import ./ridge { Distance }
 import ./scene { EyeHeight }
 import ./series { Exposing }

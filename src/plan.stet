@@ -5,10 +5,10 @@ import ./cloth { Cloth, Pixel, SquareMeters }
 import ./crest
 import ./disc
 import ./junction
-import ./paints { Tolerance }
 import ./panorama { Panorama }
 import ./parts { Part, Reading, Run }
 import ./pen { Stroke }
+import ./plan_paints { Tolerance }
 import ./scene { Scene, Surface }
 import ./skyline
 
@@ -58,7 +58,7 @@ pub fn Plan.of(
   claim every coat in result.coats {
     coat.part.is_in(scene, chart.shot.sun, picture)
       and result.paints.get(coat.paint) is some(paint)
-      and paints.matches(paint, coat.part.reading, tolerance)
+      and plan_paints.matches(paint, coat.part.reading, tolerance)
   }
 
   // No paint comes from the sun's disc, and no pixel gets a paint of the wrong kind.
@@ -97,9 +97,9 @@ pub fn Plan.of(
   })
 
   found = parts.find(scene, chart.shot.sun, picture, cloth)
-  chosen = paints.choose(charted, found.map(part => part.reading), tolerance)
+  chosen = plan_paints.choose(charted, found.map(part => part.reading), tolerance)
   coats = parallel.map(found, part => {
-    paint = paints.nearest(chosen, part.reading) else panic("every part has a paint")
+    paint = plan_paints.nearest(chosen, part.reading) else panic("every part has a paint")
     prove part.is_in(scene, chart.shot.sun, picture)
     prove chosen[paint].kind == part.reading.kind
     prove may_go_on(chosen[paint], part, scene, chart)

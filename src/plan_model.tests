@@ -3,7 +3,7 @@
 // else.
 import codec
 import random
-import ./paints { Tolerance }
+import ./plan_paints { Tolerance }
 import ./samples { Sample }
 import ./scene { Surface }
 

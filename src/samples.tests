@@ -4,9 +4,9 @@ import ./chart { Chart }
 import ./cloth { Cloth, ClothWidth, Meters, SquareSide }
 import ./film { Exposure }
 import ./fixtures { scene_of }
-import ./paints { Tolerance }
 import ./panorama { Panorama }
 import ./plan { Plan }
+import ./plan_paints { Tolerance }
 import ./planet
 import ./scene { Scene }
 import ./series { Shot }

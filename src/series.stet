@@ -1,4 +1,4 @@
-// Plans a series of pictures: where the sun is in each, and how it's exposed.
+// The shots of a series: where the sun is in each, and how it's exposed.
 import parallel
 import ./film { Exposure }
 import ./open_sky
@@ -47,7 +47,7 @@ pub Exposing is FromText {
 
 pub data Shot { sun_angle: Elevation, sun: Direction, exposure: Exposure }
 
-pub fn plan(
+pub fn shots_for(
   scene: Scene,
   view: View,
   sun_angles: [Elevation],

@@ -5,9 +5,9 @@ import math { pi }
 import ./absorption { Absorption }
 import ./air { Air, Haze, Phases }
 import ./gathering { Gathering }
-import ./grid { Grid }
 import ./planet { Direction, Point, Ray, Span }
 import ./spectrum { Spectrum }
+import ./spectrum_table { SpectrumTable }
 
 const sun_angles = 96
 const heights = 16
@@ -18,10 +18,10 @@ const steps_per_ray = 24
 
 const even_phases = Phases { gas: 1.0 / (4.0 * pi), haze: 1.0 / (4.0 * pi) }
 
-// Across the grid, the sun climbs from underfoot to overhead, with the entries crowded around
+// Across the table, the sun climbs from underfoot to overhead, with the entries crowded around
 // sunset. Dusk can halve from one entry to the next, so they hold fourth roots, which blend without
 // creases.
-pub type Skylight { around_roots: Grid, above_roots: Grid }
+pub type Skylight { around_roots: SpectrumTable, above_roots: SpectrumTable }
 
 pub fn Skylight.new(haze: Haze, absorption: Absorption) -> Skylight {
   around_roots = tabulate((height, sun) => light_around(height, sun, haze, absorption))
@@ -40,8 +40,8 @@ pub fn Skylight.from_above(self, point: Point, sun: Direction) -> Spectrum {
   look_up(@above_roots, point, sun)
 }
 
-fn tabulate(light_at: pure fn(F64, Direction) -> Spectrum) -> Grid {
-  Grid.of(sun_angles, heights, (across, up) => {
+fn tabulate(light_at: pure fn(F64, Direction) -> Spectrum) -> SpectrumTable {
+  SpectrumTable.of(sun_angles, heights, (across, up) => {
     signed = 2.0 * across - 1.0
     sun = planet.rising_by(signed * signed.abs())
 
@@ -51,7 +51,7 @@ fn tabulate(light_at: pure fn(F64, Direction) -> Spectrum) -> Grid {
   })
 }
 
-fn look_up(roots: Grid, point: Point, sun: Direction) -> Spectrum {
+fn look_up(roots: SpectrumTable, point: Point, sun: Direction) -> Spectrum {
   sine = planet.sine_of_elevation(point, sun)
   across = (sine.abs().sqrt().copysign(sine) + 1.0) / 2.0
   roots.at(across, (planet.height_of(point) / planet.air_height).sqrt()).fourth_power()
@@ -81,7 +81,7 @@ fn light_above(
   sun: Direction,
   haze: Haze,
   absorption: Absorption,
-  around_roots: Grid,
+  around_roots: SpectrumTable,
 ) -> Spectrum {
   var total = Spectrum.flat(0.0)
   for ring in 0..rings_overhead {

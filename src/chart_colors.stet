@@ -1,4 +1,4 @@
-// Chooses the few colors that best cover a gradient.
+// Chooses the colors of a chart: the few that best cover the gradient of its sky.
 import colors { Color }
 import vectors { Vec4, vec4 }
 
