@@ -58,6 +58,9 @@ fn promised(eye_height: F64, fog_height: F64, sun_angle: F64) -> (F64, F64) {
 
 test "the chart's column is within README.md's limits, from above the fog and inside it" {
   set_time_limit(120s)
+
+  // `measured` came from a separately written path tracer, which isn't in this project. Agreeing
+  // with it checks the tracer in bounces.tests too.
   (eye_height, fog_height, sun_angle, elevation, measured) = each(
     (900.0, 650.0, 20.0, 3.0, 87.0),
     (2.0, 650.0, 30.0, 8.0, 70.0),
@@ -65,7 +68,7 @@ test "the chart's column is within README.md's limits, from above the fog and in
   )
   traced = TracedScene.of(eye_height, fog_height)
   percent = traced.percent(direction(elevation, -24.0), direction(sun_angle, 0.0), green, 20_000)
-  expect percent.is_near(measured, 2.5)  // A reviewer's own tracer gave those.
+  expect percent.is_near(measured, 2.5)
 
   (least, most) = promised(eye_height, fog_height, sun_angle)
   expect least <= percent <= most

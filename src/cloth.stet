@@ -17,8 +17,6 @@ pub data Square { across: Int, up: Int }
 // A rectangle of pixels, which stops short of `right` and `bottom`. It may be empty.
 pub data Block { left: Int, right: Int, top: Int, bottom: Int }
 
-pub fn Block.pixel_count(self) -> Int { (@right - @left) * (@bottom - @top) }
-
 pub type Cloth {
   pub readonly view: View,
   pub readonly width: ClothWidth,

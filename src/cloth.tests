@@ -3,6 +3,8 @@ fn view_of(width: Int, height: Int) -> View {
   View.of(Side(width), F64(width) / 10.0, 90.0 - F64(height) / 10.0, 90.0) else panic("it has rows")
 }
 
+fn Block.pixel_count(self) -> Int { (@right - @left) * (@bottom - @top) }
+
 test "a grid may be two pixels fine, and have 200 squares each way, but no more" {
   expect Cloth.of(view_of(100, 45), 12, 0.24).squares_across() == 50
   expect Cloth.of(view_of(100, 45), 12, 0.23) fails :too_fine
