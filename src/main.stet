@@ -159,6 +159,10 @@ fn run(options: Options) {
   io.make_folders(folder)
   for index, shot in shots {
     invariant every done in 0..index { has_no_old_sheet(options, done) }
+    invariant if options.exposure is not :one_by_one {
+      every panorama.render(_, _, _, earlier) returned _ { earlier == shots[0].exposure }
+    }
+
     invariant if choice is :given(rows) {
       every card.draw(earlier) returned _ { earlier.rows() == rows }
     }
